@@ -1,0 +1,22 @@
+# Notes
+
+## Open questions about the spec
+- **Does "alongside" include diagonals?** Here it does. An arm reaches the eight squares around it,
+  and has to reach the square where the ducking dancer *lands*. Without diagonals, nobody could be
+  first under a banner that's too low for the whole troupe.
+- **Is any upright neighbor enough?** Here the partner has to spend the turn on a steadying arm, and
+  stands still to give it. Otherwise that order would have no use.
+- **Is a mirror image the same formation, facing another way?** Here it is.
+
+## Rules that must always hold
+1. Two dancers never share a square, and never swap squares.
+2. Every ducking dancer has an upright neighbor's arm, and no arm holds two dancers.
+3. A turn that keeps the rules is never refused. If the ducks can be paired with arms at all, the
+   program pairs them.
+4. Nobody walks through an obstacle or off the street, or stands upright under a banner that's too
+   low for them.
+5. A formation is recognized wherever it stands and whichever way it faces, and nothing else is
+   taken for it.
+6. Nobody gets past a judging stand until the troupe has shown it a formation, and a formation is
+   paid for once at each stand.
+7. The replay is the parade that was walked, and every street can be finished with full marks.
