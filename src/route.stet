@@ -1,0 +1,60 @@
+// One puzzle: a street, the troupe at its start, and the judging stands along it.
+import ./dancer { Dancer, Performer }
+import ./formation { Formation }
+import ./street { Square, Street }
+import ./turn { Troupe }
+
+pub data Figure { formation: Formation, points: Size }
+
+// The judges watch these columns, and pay for the figures on their card. A rope hangs after the
+// last column until they've seen one.
+pub data Stand { first_column: Size, last_column: Size, card: List<Figure> }
+
+pub data Route {
+  name: Text,
+  tip: Text,
+  street: Street,
+  troupe: Troupe,
+  stands: List<Stand>,
+  finish_column: Size,
+}
+  where every stand in stands {
+    stand.last_column < finish_column
+      and every dancer in troupe.dancers { dancer.square.x <= stand.last_column }
+  }
+
+// The finish is the last two columns, which have room for the whole company.
+const finish_width = 2
+
+// The picture is a street's, with each dancer's initial on the square where they start.
+pub fn Route.new(name: Str, tip: Str, picture: Str, take stands: List<Stand>) -> Route {
+  var ground = copy picture, dancers = List<Dancer>()
+  for who in Performer.all {
+    for y, line in picture.lines() {
+      if line.char_list().find(who.initial) is some(x) {
+        dancers.push(Dancer { who, square: Square { x, y } })
+      }
+    }
+
+    ground = ground.replace("{who.initial}", ".")
+  }
+
+  troupe = Troupe.new(dancers) catch _ { panic("each initial has a square to itself") }
+  street = Street.from_picture(ground)
+  Route { name, tip, street, troupe, stands, finish_column: street.length() - finish_width }
+}
+
+pub fn Stand.covers(self, column: Int) -> Bool { @first_column <= column <= @last_column }
+
+pub fn Route.full_marks(self) -> Int {
+  @stands.sum(stand => stand.card.sum(figure => figure.points))
+}
+
+test "a picture places the troupe, in the company's order, on open ground" {
+  route = Route.new("Lane", "", ".G2..\nB.#..", [])
+  expect route.troupe.dancers == [
+    Dancer { who: :bea, square: Square { x: 0, y: 1 } },
+    Dancer { who: :gus, square: Square { x: 1, y: 0 } },
+  ]
+  expect route.street == Street.from_picture("..2..\n..#..") and route.finish_column == 3
+}
