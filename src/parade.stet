@@ -1,0 +1,91 @@
+// A walk down one route, with every turn kept so that it can be undone or replayed.
+import ./judging { Award, has_scored, is_judged }
+import ./route { Route }
+import ./turn { Order, Troupe, is_legal, landings, nobody_swaps }
+
+// How things stand between two turns.
+pub data Scene { troupe: Troupe, awards: Set<Award> }
+
+// The scenes are shared, since the screen copies the whole game at every key.
+pub type Parade { pub readonly route: Route, pub readonly scenes: List<Frozen<Scene>> }
+  claim @scenes.size > 0
+  claim every i in 1..@scenes.size { follows(@route, @scenes[i - 1], @scenes[i]) }
+  claim every scene in @scenes { is_behind_the_ropes(@route, scene) }
+
+spec fn follows(route: Route, before: Scene, after: Scene) -> Bool {
+  nobody_swaps(before.troupe.dancers, after.troupe.dancers)
+    and every dancer in after.troupe.dancers { turn.has_room(dancer, route.street) }
+    and is_judged(route.stands, after.troupe.dancers, before.awards, after.awards)
+}
+
+// Nobody is past a stand that hasn't seen a formation.
+spec fn is_behind_the_ropes(route: Route, scene: Scene) -> Bool {
+  every at in 0..route.stands.size {
+    has_scored(scene.awards, at)
+      or every dancer in scene.troupe.dancers { dancer.square.x <= route.stands[at].last_column }
+  }
+}
+
+pub fn Parade.new(take route: Route) -> Parade {
+  claim result.scenes.size == 1 and result.scenes[0].awards.is_empty()
+
+  start = Scene { troupe: route.troupe, awards: Set() }
+  Parade { route, scenes: [Frozen.of(start)] }
+}
+
+pub fn Parade.now(self) -> read Scene { @scenes[@scenes.size - 1] }
+
+pub fn Parade.turns(self) -> Size { @scenes.size - 1 }
+
+pub fn Scene.rope(self, route: Route) -> Size {
+  judging.rope(route.stands, @awards, route.street.length())
+}
+
+pub fn Scene.points(self, route: Route) -> Int { judging.points(route.stands, @awards) }
+
+// Returns the scene that these orders would lead to, or fails with a `turn.Refusal`.
+pub fn Parade.preview(self, orders: [Order]) -> Scene {
+  claim if succeeds {
+    follows(@route, @now(), result) and is_behind_the_ropes(@route, result)
+  }
+
+  now = @now()
+  troupe = now.troupe.after(orders, @route.street, now.rope(@route))
+  awards = judging.judge(@route.stands, troupe.dancers, now.awards)
+  prove every at in 0..@route.stands.size {
+    has_scored(awards, at) or not has_scored(now.awards, at)
+  }
+
+  Scene { troupe, awards }
+}
+
+pub fn Parade.play(edit self, orders: [Order]) {
+  require orders.size == @now().troupe.dancers.size
+  spec before = old @now()
+  spec landed = landings(before.troupe.dancers, orders)
+  claim succeeds
+    == is_legal(before.troupe.dancers, landed, (old @route).street, before.rope(old @route))
+  claim if fails { identical(self, old self) }
+  claim if succeeds {
+    identical(@scenes[..@scenes.size - 1], old @scenes) and @now().troupe.dancers == landed
+  }
+
+  scene = @preview(orders)
+  @scenes.push(Frozen.of(scene))
+}
+
+// Takes back the last turn, if there is one.
+pub fn Parade.undo(edit self) {
+  claim identical(@scenes, (old @scenes)[..max((old @scenes).size - 1, 1)])
+
+  if @turns() > 0 { _ = @scenes.pop() }
+}
+
+pub fn Parade.is_finished(self) -> Bool {
+  // The troupe can't finish without pleasing every stand.
+  claim if result and @now().troupe.dancers.size > 0 {
+    every at in 0..@route.stands.size { has_scored(@now().awards, at) }
+  }
+
+  @now().troupe.dancers.all(dancer => dancer.square.x >= @route.finish_column)
+}

@@ -1,0 +1,59 @@
+import ./formation { Formation }
+import ./route { Figure, Stand }
+
+const ahead: Order = :step(:ahead)
+const wait: Order = :step(:here)
+
+// Bea and Cal, a low banner, and a stand that wants them on a slant.
+fn short_parade() -> Parade {
+  slant = Figure { formation: Formation.from_picture("Slant", "o./.o"), points: 10 }
+  stand = Stand { first_column: 2, last_column: 3, card: [slant] }
+  Parade(Route("Lane", "", "B1....\nC1....", [stand]))
+}
+
+// Both end up in column 2.
+fn past_the_banner() -> Parade {
+  var parade = short_parade()
+  parade.play([:duck(:ahead), :arm])
+  parade.play([ahead, wait])
+  parade.play([:arm, :duck(:ahead)])
+  parade.play([wait, ahead])
+  parade
+}
+
+test "the rope holds the troupe until the stand has seen a formation" {
+  var parade = past_the_banner()
+  parade.play([ahead, ahead])
+  expect parade.play([ahead, ahead]) fails :roped_off(:bea)
+  expect parade.turns() == 5 and parade.now().points(parade.route) == 0
+
+  parade.play([:step(:back), wait])
+  expect parade.now().points(parade.route) == 10
+  parade.play([ahead, ahead])
+  expect not parade.is_finished()
+  parade.play([ahead, wait])
+  expect parade.is_finished()
+}
+
+test "undoing a turn takes back its points and puts the rope up again" {
+  var parade = past_the_banner()
+  parade.play([ahead, wait])
+  expect parade.now().rope(parade.route) == 6
+  parade.undo()
+  expect parade == past_the_banner() and parade.now().rope(parade.route) == 3
+}
+
+test "there's nothing to undo at the start" {
+  var parade = short_parade()
+  parade.undo()
+  expect parade == short_parade()
+}
+
+test "the troupe can always stay as it is" (turns: List<(Order, Order)>) {
+  var parade = each(short_parade(), past_the_banner())
+  for (for_bea, for_cal) in turns {
+    parade.play([for_bea, for_cal]) catch _ { continue }
+    expect parade.preview(parade.now().troupe.dancers.map(dancer => turn.hold(dancer.pose)))
+      == parade.now()
+  }
+}
