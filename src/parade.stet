@@ -33,6 +33,16 @@ pub fn Parade.new(take route: Route) -> Parade {
   Parade { route, scenes: [Frozen.of(start)] }
 }
 
+// Returns the finished parade that the route's rehearsal describes.
+pub fn Parade.rehearsed(route: Route) -> Parade {
+  var parade = Parade(route)
+  for orders in route.rehearsal {
+    parade.play(orders) catch _ { panic("a rehearsal keeps the rules") }
+  }
+
+  parade
+}
+
 pub fn Parade.now(self) -> read Scene { @scenes[@scenes.size - 1] }
 
 pub fn Parade.turns(self) -> Size { @scenes.size - 1 }
@@ -88,4 +98,11 @@ pub fn Parade.is_finished(self) -> Bool {
   }
 
   @now().troupe.dancers.all(dancer => dancer.square.x >= @route.finish_column)
+}
+
+// One star is for finishing, two are for full marks, and three are for full marks within par.
+pub fn Parade.stars(self) -> Size {
+  if not @is_finished() { return 0 }
+  if @now().points(@route) < @route.full_marks() { return 1 }
+  if @turns() > @route.par() { 2 } else { 3 }
 }

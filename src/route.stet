@@ -2,7 +2,7 @@
 import ./dancer { Dancer, Performer }
 import ./formation { Formation }
 import ./street { Square, Street }
-import ./turn { Troupe }
+import ./turn { Order, Troupe }
 
 pub data Figure { formation: Formation, points: Size }
 
@@ -17,6 +17,7 @@ pub data Route {
   troupe: Troupe,
   stands: List<Stand>,
   finish_column: Size,
+  rehearsal: List<List<Order>>,  // The turns of one parade that earns full marks.
 }
   where every stand in stands {
     stand.last_column < finish_column
@@ -26,8 +27,15 @@ pub data Route {
 // The finish is the last two columns, which have room for the whole company.
 const finish_width = 2
 
-// The picture is a street's, with each dancer's initial on the square where they start.
-pub fn Route.new(name: Str, tip: Str, picture: Str, take stands: List<Stand>) -> Route {
+// The picture is a street's, with each dancer's initial on the square where they start. The
+// rehearsal has a word for each turn, in which each dancer has a symbol that `read_order` knows.
+pub fn Route.new(
+  name: Str,
+  tip: Str,
+  picture: Str,
+  take stands: List<Stand>,
+  rehearsal: Str = "",
+) -> Route {
   var ground = copy picture, dancers = List<Dancer>()
   for who in Performer.all {
     for y, line in picture.lines() {
@@ -41,8 +49,30 @@ pub fn Route.new(name: Str, tip: Str, picture: Str, take stands: List<Stand>) ->
 
   troupe = Troupe.new(dancers) catch _ { panic("each initial has a square to itself") }
   street = Street.from_picture(ground)
-  Route { name, tip, street, troupe, stands, finish_column: street.length() - finish_width }
+  finish_column = street.length() - finish_width
+  turns = rehearsal.words().map(word => word.char_list().map(read_order))
+  Route { name, tip, street, troupe, stands, finish_column, rehearsal: turns }
 }
+
+fn read_order(symbol: Char) -> Order {
+  match symbol {
+    '.' => :step(:here)
+    '^' => :step(:up)
+    'v' => :step(:down)
+    '<' => :step(:back)
+    '>' => :step(:ahead)
+    'x' => :duck(:here)
+    'w' => :duck(:up)
+    's' => :duck(:down)
+    'a' => :duck(:back)
+    'd' => :duck(:ahead)
+    '+' => :arm
+    else => panic("a rehearsal has an unknown symbol")
+  }
+}
+
+// The rehearsals are close to the shortest possible, so par allows a quarter more turns.
+pub fn Route.par(self) -> Size { @rehearsal.size + @rehearsal.size.ceil_div(4) }
 
 pub fn Stand.covers(self, column: Int) -> Bool { @first_column <= column <= @last_column }
 
