@@ -1,0 +1,64 @@
+// Bea is one step from a low banner, and Cal is beside her.
+fn at_a_banner() -> Game { Game(Route("Lane", "", "B1...\nC1...", [])) }
+
+fn with_bea_under_it() -> Game {
+  var game = at_a_banner()
+  game.give(:duck(:ahead))
+  game.give(:arm)
+  game.go()
+  game
+}
+
+test "each order goes on to the next dancer, and nobody moves until the turn is played" {
+  var game = at_a_banner()
+  game.give(:duck(:ahead))
+  expect game.selected == 1
+  game.give(:arm)
+  expect game.selected == 0 and game.dancers() == at_a_banner().dancers()
+  game.go()
+  expect game.dancers().map(dancer => dancer.square.x) == [1, 0]
+}
+
+test "a duck and an arm are kept up until they're changed" {
+  expect with_bea_under_it().orders == [:duck(:here), :arm]
+}
+
+test "refused orders stay, to be mended" {
+  var game = at_a_banner()
+  game.give_everyone(:step(:ahead))
+  game.go()
+  expect game.has_stumbled and game.parade.turns() == 0
+  expect game.orders == [:step(:ahead), :step(:ahead)]
+  game.give(:arm)
+  expect not game.has_stumbled
+}
+
+test "a turn with no new orders isn't spent" {
+  var game = with_bea_under_it()
+  game.go()
+  expect game.has_stumbled and game.parade.turns() == 1
+}
+
+test "undo takes back the orders first, and then the turn" {
+  var game = with_bea_under_it()
+  game.give(:step(:ahead))
+  game.undo()
+  expect game == with_bea_under_it()
+  game.undo()
+  expect game == at_a_banner()
+}
+
+test "a restart goes back to the beginning" {
+  var game = with_bea_under_it()
+  game.restart()
+  expect game == at_a_banner()
+}
+
+test "the selection wraps round, and stays put for a dancer who isn't there" {
+  var game = at_a_banner()
+  game.select_next(-1)
+  game.select(:lou)
+  expect game.selected == 1
+  game.select(:bea)
+  expect game.selected == 0
+}
