@@ -12,8 +12,9 @@ pub type Game {
   pub readonly has_stumbled: Bool = false,
 }
 
-pub fn Game.new(route: Route) -> Game {
-  Game { parade: Parade(route), orders: holding_orders(route.troupe.dancers) }
+pub fn Game.new(take route: Route) -> Game {
+  orders = holding_orders(route.troupe.dancers)
+  Game { parade: Parade(route), orders }
 }
 
 fn holding_orders(dancers: [Dancer]) -> List<Order> {

@@ -6,7 +6,8 @@ import io
 import screen_io { ScreenIo }
 import terminal
 import extra/term_ui as ui
-import ./street { Street }
+import ./carnival
+import ./game { Game }
 import ./view
 
 // Stilts Under the Banners: lead a troupe of stilt dancers down a street of low banners.
@@ -16,9 +17,9 @@ data Options is cli.Cli {}
 const time_to_stop = 5s
 
 // Takes over the terminal, runs the view until it ends, and then puts the terminal back.
-fn run_on_screen(edit street: Street) -> ui.Ending {
+fn run_on_screen(edit game: Game) -> ui.Ending {
   (ending, received) = terminal.full_screen(time_to_stop, screen => with ScreenIo = screen.io() {
-    ui.run(edit street, (edit draft, edit provider) => with ui.View = edit provider {
+    ui.run(edit game, (edit draft, edit provider) => with ui.View = edit provider {
       view.show(draft)
     })
   })
@@ -30,8 +31,8 @@ fn run_on_screen(edit street: Street) -> ui.Ending {
 
 fn main() -> u8 {
   _ = cli.read<Options>("stilts") catch e { return cli.report(e) }
-  var street = Street.from_picture("...2...\n...2.#.\n...1...")
-  ending = run_on_screen(edit street) catch e {
+  var game = Game(carnival.routes[0])
+  ending = run_on_screen(edit game) catch e {
     return io.report(1, "stilts: can't use the terminal: {e}")
   }
 
