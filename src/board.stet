@@ -10,7 +10,7 @@ import ./street { Ground, Square, Street }
 import ./turn { Order }
 
 // A square is three cells wide and one tall, with a gap of one cell before the next.
-pub const square_width = 4
+const square_width = 4
 const square_height = 2
 
 // How many squares of the street are kept in sight behind the last dancer.
@@ -21,7 +21,7 @@ const crossed_links = "\u{2573}"
 // Returns how many rows of the screen a street takes, with its two curbs.
 pub fn height(street: Street) -> Size { street.rows.size * square_height + 1 }
 
-pub fn width(street: Street) -> Size { street.length() * square_width + 1 }
+fn width(street: Street) -> Size { street.length() * square_width + 1 }
 
 // Returns the column and row of a square's first cell.
 fn cell_of(square: Square) -> (Int, Int) {
@@ -131,18 +131,19 @@ fn draw_zone(edit frame: Frame, street: Street, first: Int, last: Int, title: St
 }
 
 // Returns a dancer's initial and height, or a small initial if they're ducking.
-pub fn token(dancer: Dancer) -> Text {
+pub fn token(dancer: Dancer, is_selected: Bool) -> Text {
   who = dancer.who
-  if dancer.pose == :ducking { "{who.initial.lower_ascii()}_" } else { "{who.initial}{who.height}" }
+  pointer = if is_selected { "▶" } else { " " }
+  if dancer.pose == :ducking { return "{pointer}{who.initial.lower_ascii()}_" }
+  "{pointer}{who.initial}{who.height}"
 }
 
 fn draw_dancer(edit frame: Frame, dancer: Dancer, is_selected: Bool) {
   (column, row) = cell_of(dancer.square)
-  pointer = if is_selected { "▶" } else { " " }
-  frame.put(column, row, pointer + token(dancer), palette.costume(dancer.who))
+  frame.put(column, row, token(dancer, is_selected), palette.costume(dancer.who))
 }
 
-pub table arrow(order: Order) -> Str {
+table arrow(order: Order) -> Str {
   :step(:up)    => "↑"
   :step(:down)  => "↓"
   :step(:back)  => "←"

@@ -45,7 +45,7 @@ test "the selected dancer is always in sight, however narrow the window" {
       var window = Frame.new((columns, 11))
       picture = draw(walk.route, scene, dancers.map(other => turn.hold(other.pose)), at)
       put_in_view(edit window, picture, dancers, at)
-      expect window.text().contains("▶{token(dancer)}")
+      expect window.text().contains("▶{token(dancer, false).trim()}")
     }
   }
 }

@@ -6,6 +6,7 @@ import ./street { Height }
 pub const faint = Style { color: :numbered(243) }
 pub const gold = Style { color: :yellow }
 pub const good = Style { color: :green }
+pub const bad = Style { color: :red, bold: true }
 pub const arm = Style { color: :cyan, bold: true }
 
 pub table banner(clearance: Height) -> Color {

@@ -1,0 +1,36 @@
+// The game's events, in the player's words.
+import ./parade { Scene }
+import ./route { Route }
+import ./turn { Order, Refusal }
+
+pub fn refusal(reason: Refusal) -> Text {
+  match reason {
+    :blocked(who) => "{who.title}'s way is blocked."
+    :too_tall(who) => "{who.title} is too tall to stand under that banner, and has to duck."
+    :roped_off(who) => "{who.title} can't pass the rope until the judges see a formation."
+    :shared(a, b) => "{a.title} and {b.title} would be on the same square."
+    :swapped(a, b) => "{a.title} and {b.title} can't swap squares."
+    :no_arm(who) => "{who.title} needs an arm (Space) beside the square where the duck ends."
+    :too_few_arms => "Each dancer who ducks needs an arm of their own."
+  }
+}
+
+pub fn order(given: Order) -> Text {
+  match given {
+    :step(:here) => "stand"
+    :duck(:here) => "duck here"
+    :step(heading) => "step {heading.name}"
+    :duck(heading) => "duck {heading.name}"
+    :arm => "give an arm"
+  }
+}
+
+// Names the figures that were earned between two scenes, as in "Pair +10", if there were any.
+pub fn new_awards(route: Route, before: Scene, after: Scene) -> Text? {
+  figures = after.awards.difference(before.awards).map(award => {
+    figure = route.stands[award.stand].card[award.figure]
+    "{figure.formation.name} +{figure.points}"
+  })
+
+  if figures.is_empty() { none } else { figures.join(", ") }
+}
