@@ -43,7 +43,7 @@ test "the selected dancer is always in sight, however narrow the window" {
     dancers = scene.troupe.dancers
     for at, dancer in dancers {
       var window = Frame.new((columns, 11))
-      picture = draw(walk.route, scene, dancers.map(other => turn.hold(other.pose)), at)
+      picture = draw(walk.route, scene, scene.troupe.holding_orders(), at)
       put_in_view(edit window, picture, dancers, at)
       expect window.text().contains("▶{token(dancer, false).trim()}")
     }

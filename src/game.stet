@@ -13,17 +13,13 @@ pub type Game {
 }
 
 pub fn Game.new(take route: Route) -> Game {
-  orders = holding_orders(route.troupe.dancers)
+  orders = route.troupe.holding_orders()
   Game { parade: Parade(route), orders }
-}
-
-fn holding_orders(dancers: [Dancer]) -> List<Order> {
-  dancers.map(dancer => turn.hold(dancer.pose))
 }
 
 pub fn Game.dancers(self) -> [Dancer] { @parade.now().troupe.dancers }
 
-pub fn Game.has_new_orders(self) -> Bool { @orders != holding_orders(@dancers()) }
+pub fn Game.has_new_orders(self) -> Bool { @orders != @parade.now().troupe.holding_orders() }
 
 // Gives the selected dancer an order, and goes on to the next dancer.
 pub fn Game.give(edit self, order: Order) {
@@ -64,7 +60,7 @@ pub fn Game.undo(edit self) {
 pub fn Game.restart(edit self) { self = Game(@parade.route) }
 
 fn Game.begin_turn(edit self) {
-  @orders = holding_orders(@dancers())
+  @orders = @parade.now().troupe.holding_orders()
   @selected = 0
   @has_stumbled = false
 }

@@ -17,9 +17,9 @@ data Options is cli.Cli {}
 const time_to_stop = 5s
 
 // Takes over the terminal, runs the view until it ends, and then puts the terminal back.
-fn run_on_screen(edit game: Game) -> ui.Ending {
+fn run_on_screen(edit app: view.App) -> ui.Ending {
   (ending, received) = terminal.full_screen(time_to_stop, screen => with ScreenIo = screen.io() {
-    ui.run(edit game, (edit draft, edit provider) => with ui.View = edit provider {
+    ui.run(edit app, (edit draft, edit provider) => with ui.View = edit provider {
       view.show(edit draft)
     })
   })
@@ -31,8 +31,8 @@ fn run_on_screen(edit game: Game) -> ui.Ending {
 
 fn main() -> u8 {
   _ = cli.read<Options>("stilts") catch e { return cli.report(e) }
-  var game = Game(carnival.routes[0])
-  ending = run_on_screen(edit game) catch e {
+  var app = view.App(Game(carnival.routes[0]))
+  ending = run_on_screen(edit app) catch e {
     return io.report(1, "stilts: can't use the terminal: {e}")
   }
 

@@ -53,7 +53,6 @@ test "the troupe can always stay as it is" (turns: List<(Order, Order)>) {
   var parade = each(short_parade(), past_the_banner())
   for (for_bea, for_cal) in turns {
     parade.play([for_bea, for_cal]) catch _ { continue }
-    expect parade.preview(parade.now().troupe.dancers.map(dancer => turn.hold(dancer.pose)))
-      == parade.now()
+    expect parade.preview(parade.now().troupe.holding_orders()) == parade.now()
   }
 }

@@ -65,8 +65,10 @@ table pose_for(order: Order) -> Pose {
   :arm     => :steadying
 }
 
-// Returns the order that leaves a dancer as they are.
-pub table hold(pose: Pose) -> Order {
+// Returns the orders that leave everyone as they are.
+pub fn Troupe.holding_orders(self) -> List<Order> { @dancers.map(dancer => hold(dancer.pose)) }
+
+table hold(pose: Pose) -> Order {
   :standing  => :step(:here)
   :ducking   => :duck(:here)
   :steadying => :arm

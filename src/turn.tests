@@ -69,6 +69,6 @@ test "a dancer under a low banner can't rise or give an arm, and has to be held 
   under = after([(:bea, 1, 1, :duck(:ahead)), (:cal, 1, 0, :arm)])
   expect under.after([each(:arm, :step(:here)), :arm], lane, no_rope) fails :too_tall(:bea)
   expect under.after([:duck(:here), :step(:here)], lane, no_rope) fails :no_arm(:bea)
-  expect under.after(under.dancers.map(dancer => hold(dancer.pose)), lane, no_rope) == under
+  expect under.after(under.holding_orders(), lane, no_rope) == under
   expect squares(under.after([:step(:ahead), :step(:back)], lane, no_rope)) == [(3, 1), (0, 0)]
 }

@@ -1,5 +1,5 @@
 // The game's events, in the player's words.
-import ./parade { Scene }
+import ./parade { Parade, Scene }
 import ./route { Route }
 import ./turn { Order, Refusal }
 
@@ -33,4 +33,19 @@ pub fn new_awards(route: Route, before: Scene, after: Scene) -> Text? {
   })
 
   if figures.is_empty() { none } else { figures.join(", ") }
+}
+
+pub fn stars(count: Size) -> Text { "★".repeat(count) + "☆".repeat(3 - count) }
+
+// Sums up a finished parade, and says what the next star would take.
+pub fn verdict(walk: Parade) -> Text {
+  route = walk.route
+  score = "{walk.now().points(route)} of {route.full_marks()} points in {walk.turns()} turns."
+  advice = match walk.stars() {
+    3 => "A perfect parade!"
+    2 => "Take {route.par()} or fewer for a third star."
+    else => "Show every formation for more stars."
+  }
+
+  "{stars(walk.stars())}  {score} {advice}"
 }

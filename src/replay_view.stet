@@ -1,0 +1,39 @@
+// The screen that replays a parade, and its keys.
+import extra/term_ui as ui
+import extra/tui { Style }
+import ./palette
+import ./play_view
+import ./replay { Replay }
+import ./wording
+
+const beat = 500ms
+
+pub fn show(edit replay: Replay, title: Str) {
+  if replay.is_playing and ui.every("beat", beat) { replay.tick() }
+  if ui.is_pressed(:char(' ')) { replay.toggle() }
+  if ui.is_pressed(:left) { replay.step_back() }
+  if ui.is_pressed(:right) { replay.step_forward() }
+
+  route = replay.parade.route
+  scene = replay.scene()
+  play_view.scoreboard("{route.name}: {title}", route, scene, replay.turn)
+  play_view.street(route, scene, scene.troupe.holding_orders(), none)
+  ui.label(commentary(replay), style: Style { ..palette.gold, bold: true }, align: :center)
+  ui.spacer()
+  ui.label(wording.verdict(replay.parade), style: Style { bold: true }, align: :center)
+  play_view.legend([
+    ("Space", if replay.is_playing { "pause" } else { "play" }),
+    ("←→", "turn by turn"),
+    ("Enter", "go on"),
+  ])
+}
+
+fn commentary(replay: Replay) -> Text {
+  if replay.turn == 0 { return "Here comes the parade!" }
+  before = replay.parade.scenes[replay.turn - 1]
+  if wording.new_awards(replay.parade.route, before, replay.scene()) is some(awards) {
+    return "The judges applaud! {awards}"
+  }
+
+  if replay.turn == replay.parade.turns() { "The troupe takes a bow." } else { "" }
+}
