@@ -25,3 +25,8 @@ pub table dye(who: Performer) -> Color {
 }
 
 pub fn costume(who: Performer) -> Style { Style { color: :numbered(16), background: dye(who) } }
+
+// Cycles through the costumes' colors, for bunting and confetti.
+pub fn festive(position: Int) -> Style {
+  Style { color: dye(Performer.all[position.floor_mod(Performer.all.size)]) }
+}

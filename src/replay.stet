@@ -12,13 +12,15 @@ pub fn Replay.new(take parade: Parade) -> Replay { Replay { parade } }
 
 pub fn Replay.scene(self) -> read Scene { @parade.scenes[@turn] }
 
+pub fn Replay.is_at_end(self) -> Bool { @turn == @parade.turns() }
+
 // Shows the next turn, and stops at the last.
 pub fn Replay.tick(edit self) {
   claim identical(@parade, old @parade)
   claim @turn == min(old @turn + 1, @parade.scenes.size - 1)
 
-  if @turn < @parade.turns() { @turn += 1 }
-  if @turn == @parade.turns() { @is_playing = false }
+  if not @is_at_end() { @turn += 1 }
+  if @is_at_end() { @is_playing = false }
 }
 
 pub fn Replay.step_forward(edit self) {
@@ -33,6 +35,6 @@ pub fn Replay.step_back(edit self) {
 
 // Pauses or carries on. At the end, it starts again.
 pub fn Replay.toggle(edit self) {
-  if @turn == @parade.turns() { @turn = 0 }
+  if @is_at_end() { @turn = 0 }
   @is_playing = not @is_playing
 }

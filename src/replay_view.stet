@@ -1,6 +1,7 @@
 // The screen that replays a parade, and its keys.
 import extra/term_ui as ui
 import extra/tui { Style }
+import ./curbside
 import ./palette
 import ./play_view
 import ./replay { Replay }
@@ -19,7 +20,8 @@ pub fn show(edit replay: Replay, title: Str) {
   play_view.scoreboard("{route.name}: {title}", route, scene, replay.turn)
   play_view.street(route, scene, scene.troupe.holding_orders(), none)
   ui.label(commentary(replay), style: Style { ..palette.gold, bold: true }, align: :center)
-  ui.spacer()
+  is_cheering = applause(replay) is not none or replay.is_at_end()
+  ui.canvas((edit frame) => curbside.draw(edit frame, route, scene, replay.turn, is_cheering))
   ui.label(wording.verdict(replay.parade), style: Style { bold: true }, align: :center)
   play_view.legend([
     ("Space", if replay.is_playing { "pause" } else { "play" }),
@@ -28,12 +30,14 @@ pub fn show(edit replay: Replay, title: Str) {
   ])
 }
 
-fn commentary(replay: Replay) -> Text {
-  if replay.turn == 0 { return "Here comes the parade!" }
-  before = replay.parade.scenes[replay.turn - 1]
-  if wording.new_awards(replay.parade.route, before, replay.scene()) is some(awards) {
-    return "The judges applaud! {awards}"
-  }
+// Names the figures that were earned on the turn that's showing.
+fn applause(replay: Replay) -> Text? {
+  if replay.turn == 0 { return none }
+  wording.new_awards(replay.parade.route, replay.parade.scenes[replay.turn - 1], replay.scene())
+}
 
-  if replay.turn == replay.parade.turns() { "The troupe takes a bow." } else { "" }
+fn commentary(replay: Replay) -> Text {
+  if applause(replay) is some(awards) { return "The judges applaud! {awards}" }
+  if replay.turn == 0 { return "Here comes the parade!" }
+  if replay.is_at_end() { "The troupe takes a bow." } else { "" }
 }

@@ -49,3 +49,12 @@ test "Space pauses, and the arrows go a turn at a time" {
   expect viewer.press("\x1b[C\x1b[C").contains(" b_")
   expect viewer.press("\x1b[D").contains("Turns 1,") and viewer.wait_a_beat().contains("Turns 1,")
 }
+
+test "every turn of every rehearsal fits in 80 by 24, with the crowd's view below the map" {
+  var viewer = Viewer()
+  viewer.replay = Replay(Parade.rehearsed(carnival.routes[each(0..carnival.routes.size)]))
+  while not viewer.replay.is_at_end() {
+    screen = viewer.wait_a_beat()
+    expect screen.contains("▾") and screen.contains("go on") and not screen.contains("…")
+  }
+}
