@@ -7,8 +7,10 @@ import ./parade { Scene }
 import ./route { Route }
 import ./street { Height, Square, Street }
 
-// Above the road are the bunting and the tallest dancer, with a row to spare.
-const road_row = 8
+// The bunting, the tallest dancer with a row to spare, and the road.
+pub const height = 9
+
+const road_row = height - 1
 const stagger = 2
 
 // A dancer has a row of stilts for each meter, and two more for their head and arms.

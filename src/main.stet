@@ -6,8 +6,8 @@ import io
 import screen_io { ScreenIo }
 import terminal
 import extra/term_ui as ui
+import ./app { App }
 import ./carnival
-import ./game { Game }
 import ./view
 
 // Stilts Under the Banners: lead a troupe of stilt dancers down a street of low banners.
@@ -17,9 +17,12 @@ data Options is cli.Cli {}
 const time_to_stop = 5s
 
 // Takes over the terminal, runs the view until it ends, and then puts the terminal back.
-fn run_on_screen(edit app: view.App) -> ui.Ending {
+fn run_on_screen(edit state: App) -> ui.Ending {
+  // The game has no use for the mouse or Alt, and a key that quickly follows Esc is a key of its
+  // own.
+  options = ui.Options { uses_mouse: false, uses_alt: false }
   (ending, received) = terminal.full_screen(time_to_stop, screen => with ScreenIo = screen.io() {
-    ui.run(edit app, (edit draft, edit provider) => with ui.View = edit provider {
+    ui.run(edit state, options, (edit draft, edit provider) => with ui.View = edit provider {
       view.show(edit draft)
     })
   })
@@ -31,8 +34,8 @@ fn run_on_screen(edit app: view.App) -> ui.Ending {
 
 fn main() -> u8 {
   _ = cli.read<Options>("stilts") catch e { return cli.report(e) }
-  var app = view.App(Game(carnival.routes[0]))
-  ending = run_on_screen(edit app) catch e {
+  var state = App(carnival.routes)
+  ending = run_on_screen(edit state) catch e {
     return io.report(1, "stilts: can't use the terminal: {e}")
   }
 

@@ -57,7 +57,7 @@ pub fn show(edit game: Game) {
     ("Tab", "next dancer"),
     ("u", "undo"),
     ("R", "restart"),
-    ("q", "quit"),
+    ("q", "menu"),
   ])
 }
 

@@ -1,22 +1,21 @@
-// Which screen is showing, and the keys that lead from one to another.
+// Which screen is showing, and the keys that lead back from one.
 import extra/term_ui as ui
-import ./game { Game }
+import ./app { App }
+import ./menu_view
 import ./play_view
-import ./replay { Replay }
 import ./replay_view
 
-pub type App { game: Game, replay: Replay? = none }
-
-pub fn App.new(take game: Game) -> App { App { game } }
-
-pub fn show(edit app: App) {
-  if edit app.replay is some(replay) {
-    replay_view.show(edit replay, "replay")
-    if ui.is_pressed(:enter) { app = App(Game(app.game.parade.route)) }
-  } else {
-    play_view.show(edit app.game)
-    if app.game.parade.is_finished() { app.replay = Replay(app.game.parade) }
+pub fn show(edit state: App) {
+  match edit state.screen {
+    :menu => return menu_view.show(edit state)
+    :playing => {
+      play_view.show(edit state.entries[state.chosen].game)
+      state.replay_if_finished()
+    }
+    :replay(replay) => replay_view.show(edit replay, "replay")
+    :rehearsal(replay) => replay_view.show(edit replay, "rehearsal")
   }
 
-  if ui.is_pressed(:char('q')) { ui.quit() }
+  // While playing, the play screen has already taken Enter.
+  if ui.is_pressed(:escape) or ui.is_pressed(:char('q')) or ui.is_pressed(:enter) { state.leave() }
 }

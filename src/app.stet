@@ -1,0 +1,39 @@
+// A sitting at the game: a parade on each route, the best that each has gone, and what's on screen.
+import ./game { Game }
+import ./parade { Parade }
+import ./replay { Replay }
+import ./route { Route }
+
+pub type Screen = menu | playing | replay(Replay) | rehearsal(Replay)
+
+// `stars` is the most that a finished parade on this route has had.
+pub data Entry { game: Game, stars: Size = 0 }
+
+pub data App { entries: List<Entry>, chosen: Size = 0, screen: Screen = :menu }
+
+pub fn App.new(routes: [Route]) -> App {
+  App { entries: routes.map(route => Entry { game: Game(route) }) }
+}
+
+pub fn App.choose_next(edit self, offset: Int) {
+  @chosen = (@chosen + offset).floor_mod(@entries.size)
+}
+
+pub fn App.watch_rehearsal(edit self) {
+  @screen = :rehearsal(Replay(Parade.rehearsed(@entries[@chosen].game.parade.route)))
+}
+
+// Replays the chosen parade if it has just finished, and clears its route for another try.
+pub fn App.replay_if_finished(edit self) {
+  edit entry = @entries[@chosen]
+  if not entry.game.parade.is_finished() { return }
+  entry.stars = max(entry.stars, entry.game.parade.stars())
+  @screen = :replay(Replay(entry.game.parade))
+  entry.game.restart()
+}
+
+// Goes back to the menu. After the player's own replay, that offers the next route.
+pub fn App.leave(edit self) {
+  if @screen is :replay(_) { @choose_next(1) }
+  @screen = :menu
+}

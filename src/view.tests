@@ -1,0 +1,81 @@
+import ./carnival
+import ./parade
+import ./turn { Order }
+
+const down = "\x1b[B"
+
+type Player { state: App, session: ui.Session }
+
+fn Player.new(size: (Int, Int) = (80, 24)) -> Player {
+  Player { state: App(carnival.routes), session: ui.Session.new(size) }
+}
+
+fn Player.press(edit self, keys: Str) -> Text {
+  @session.send_keys(keys)
+  @session.render((edit provider) => with ui.View = edit provider { show(edit @state) }).text()
+}
+
+table key_for(order: Order) -> Str {
+  :step(:here)  => "."
+  :step(:up)    => "\x1b[A"
+  :step(:down)  => "\x1b[B"
+  :step(:ahead) => "\x1b[C"
+  :step(:back)  => "\x1b[D"
+  :duck(:here)  => "x"
+  :duck(:up)    => "w"
+  :duck(:down)  => "s"
+  :duck(:ahead) => "d"
+  :duck(:back)  => "a"
+  :arm          => " "
+}
+
+fn rehearsal_keys(number: Int) -> Text {
+  carnival.routes[number].rehearsal.map(orders => orders.map(key_for).join("") + "\r").join("")
+}
+
+test "every route can be won from the keyboard, and the replay is what was played" {
+  var player = Player()
+  for number, route in carnival.routes {
+    expect player.press("").contains("▶ {route.name}")
+    expect player.press("\r" + rehearsal_keys(number)).contains("{route.name}: replay")
+    expect player.state.screen is :replay(replay)
+      and replay.parade == parade.Parade.rehearsed(route)
+    expect player.press("\r").count("★★★") == number + 1
+  }
+}
+
+test "a worse parade doesn't take away a star" {
+  var player = Player()
+  _ = player.press("\r{rehearsal_keys(0)}\r\x1b[A\r")
+  dawdling = "\x1b[D.\r\x1b[C.\r".repeat(3)
+  expect player.press(dawdling + rehearsal_keys(0)).contains("★★☆  30 of 30 points in 21 turns.")
+  expect player.press("q").contains("★★★")
+}
+
+test "q leaves a parade where it is, and quits only from the menu" {
+  var player = Player()
+  expect player.press("\rf\rq").contains("1 turn in") and not player.session.has_quit()
+  expect player.press("{down}\r").contains("Turns 0,")
+  _ = player.press("\x1b")
+  expect player.press("\x1b[A\r").contains("Turns 1,")
+  _ = player.press("qq")
+  expect player.session.has_quit()
+}
+
+test "watching a rehearsal earns nothing" {
+  var player = Player()
+  expect player.press("v").contains("Ribbon Lane: rehearsal")
+  _ = player.press("\r")
+  expect player.state == Player().state
+}
+
+test "any keys can be pressed, on a screen of any size" (choices: List<u8>, columns: u8, rows: u8) {
+  var player = Player((Int(columns), Int(rows)))
+  _ = player.press(each("", "v", "\r", "\x1b[A\r"))
+  for choice in choices {
+    events = player.session.active_events()
+    player.session.send_event(events[choice % events.size])
+    _ = player.press("")
+    expect player.state.entries.all(entry => entry.game.orders.size == entry.game.dancers().size)
+  }
+}
