@@ -9,7 +9,12 @@ pub type Screen = menu | playing | replay(Replay) | rehearsal(Replay)
 // `stars` is the most that a finished parade on this route has had.
 pub data Entry { game: Game, stars: Size = 0 }
 
-pub data App { entries: List<Entry>, chosen: Size = 0, screen: Screen = :menu }
+pub data App {
+  entries: List<Entry>,
+  chosen: Size = 0,
+  screen: Screen = :menu,
+  shows_help: Bool = false,
+}
 
 pub fn App.new(routes: [Route]) -> App {
   App { entries: routes.map(route => Entry { game: Game(route) }) }

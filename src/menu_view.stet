@@ -28,7 +28,13 @@ pub fn show(edit state: App) {
     ui.column(() => for at, entry in state.entries { route_line(entry, at == state.chosen) })
   })
 
-  play_view.legend([("↑↓", "choose"), ("Enter", "play"), ("v", "watch a solution"), ("q", "quit")])
+  play_view.legend([
+    ("↑↓", "choose"),
+    ("Enter", "play"),
+    ("v", "watch a solution"),
+    ("?", "rules"),
+    ("q", "quit"),
+  ])
 }
 
 fn route_line(entry: Entry, is_chosen: Bool) {

@@ -57,6 +57,7 @@ pub fn show(edit game: Game) {
     ("Tab", "next dancer"),
     ("u", "undo"),
     ("R", "restart"),
+    ("?", "rules"),
     ("q", "menu"),
   ])
 }

@@ -1,11 +1,21 @@
 // Which screen is showing, and the keys that lead back from one.
 import extra/term_ui as ui
 import ./app { App }
+import ./help_view
 import ./menu_view
 import ./play_view
 import ./replay_view
 
 pub fn show(edit state: App) {
+  if state.shows_help {
+    if is_leaving() or ui.is_pressed(:enter) or ui.is_pressed(:char('?')) {
+      state.shows_help = false
+    }
+
+    return help_view.show()
+  }
+
+  if ui.is_pressed(:char('?')) { state.shows_help = true }
   match edit state.screen {
     :menu => return menu_view.show(edit state)
     :playing => {
@@ -16,6 +26,9 @@ pub fn show(edit state: App) {
     :rehearsal(replay) => replay_view.show(edit replay, "rehearsal")
   }
 
-  // While playing, the play screen has already taken Enter.
-  if ui.is_pressed(:escape) or ui.is_pressed(:char('q')) or ui.is_pressed(:enter) { state.leave() }
+  // Enter waits for a replay to stop, so that one press too many at the finish doesn't skip it.
+  is_stopped = state.screen is :replay(replay) | :rehearsal(replay) and not replay.is_playing
+  if is_leaving() or (is_stopped and ui.is_pressed(:enter)) { state.leave() }
 }
+
+fn is_leaving() -> Bool { ui.is_pressed(:escape) or ui.is_pressed(:char('q')) }

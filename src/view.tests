@@ -40,13 +40,13 @@ test "every route can be won from the keyboard, and the replay is what was playe
     expect player.press("\r" + rehearsal_keys(number)).contains("{route.name}: replay")
     expect player.state.screen is :replay(replay)
       and replay.parade == parade.Parade.rehearsed(route)
-    expect player.press("\r").count("★★★") == number + 1
+    expect player.press(" \r").count("★★★") == number + 1
   }
 }
 
 test "a worse parade doesn't take away a star" {
   var player = Player()
-  _ = player.press("\r{rehearsal_keys(0)}\r\x1b[A\r")
+  _ = player.press("\r{rehearsal_keys(0)}q\x1b[A\r")
   dawdling = "\x1b[D.\r\x1b[C.\r".repeat(3)
   expect player.press(dawdling + rehearsal_keys(0)).contains("★★☆  30 of 30 points in 21 turns.")
   expect player.press("q").contains("★★★")
@@ -65,7 +65,7 @@ test "q leaves a parade where it is, and quits only from the menu" {
 test "watching a rehearsal earns nothing" {
   var player = Player()
   expect player.press("v").contains("Ribbon Lane: rehearsal")
-  _ = player.press("\r")
+  _ = player.press("q")
   expect player.state == Player().state
 }
 
@@ -78,4 +78,17 @@ test "any keys can be pressed, on a screen of any size" (choices: List<u8>, colu
     _ = player.press("")
     expect player.state.entries.all(entry => entry.game.orders.size == entry.game.dancers().size)
   }
+}
+
+test "the rules fit on a screen, take no orders, and lead back to the parade" {
+  var player = Player()
+  before = player.press("\rf\rd")
+  page = player.press("?w")
+  expect page.contains("as you like.") and not page.contains("…")
+  expect player.press(each("\r", "q", "?", "\x1b")) == before
+}
+
+test "marching on past the finish doesn't skip the replay" {
+  var player = Player()
+  expect player.press("\r{rehearsal_keys(0)}f\rf\r").contains("Here comes the parade!")
 }
