@@ -43,7 +43,11 @@ pub fn show(edit game: Game) {
     judges_card(route, scene)
   })
 
-  ui.column(height: :fill, () => ui.label(route.tip, style: palette.faint, align: :center))
+  // The tip gets only the rows that are left over, so a short window loses it before the keys.
+  ui.with_size((_, rows) => if rows > 0 {
+    ui.label(route.tip, style: palette.faint, align: :center)
+  })
+
   legend([
     ("←↑↓→", "step"),
     (".", "stand"),

@@ -2,8 +2,8 @@ import ./carnival
 
 const right = "\x1b[C"
 
-fn screen_after(keys: Str, route_number: Int = 0) -> Text {
-  var game = Game(carnival.routes[route_number]), session = ui.Session.new((80, 24))
+fn screen_after(keys: Str, route_number: Int = 0, rows: Int = 24) -> Text {
+  var game = Game(carnival.routes[route_number]), session = ui.Session.new((80, rows))
   session.send_keys(keys)
   session.render((edit provider) => with ui.View = edit provider { show(edit game) }).text()
 }
@@ -45,4 +45,10 @@ test "R starts again" { expect screen_after("f\rd \rR") == screen_after("") }
 
 test "every route's screen fits in 80 by 24" {
   expect not screen_after("", each(0..carnival.routes.size)).contains("…")
+}
+
+test "a window that's a row short loses the tip, and keeps the keys" {
+  expect screen_after("", 5).contains("The whole company is out.")
+  screen = screen_after("", 5, 23)
+  expect screen.contains("Enter move") and not screen.contains("The whole company is out.")
 }
