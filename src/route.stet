@@ -71,7 +71,7 @@ fn read_order(symbol: Char) -> Order {
   }
 }
 
-// The rehearsals are close to the shortest possible, so par allows a quarter more turns.
+// The rehearsals were found by a search and are hard to match, so par allows a quarter more turns.
 pub fn Route.par(self) -> Size { @rehearsal.size + @rehearsal.size.ceil_div(4) }
 
 pub fn Stand.covers(self, column: Int) -> Bool { @first_column <= column <= @last_column }

@@ -1,9 +1,13 @@
-// Types into the built program, PROGRAM, on a terminal of its own, and checks what it draws.
+// Types into the built program, PROGRAM, on a terminal of its own, and plays the first route.
 import exec
 import net
 import settings
 import tasks
 import extra/tui
+
+const up = "\x1b[A"
+const ahead = "\x1b[C"
+const back = "\x1b[D"
 
 // Plays the program's output on `screen`, which is a terminal emulator, until that shows `text`.
 fn wait_for(terminal: net.Conn, edit screen: tui.Pane, text: Str) {
@@ -26,8 +30,28 @@ fn main() {
   :started(child) = exec.start(program, options) else panic("it didn't start")
   terminal = Exec.stream(child, :input) else panic("it has no terminal")
   var screen = tui.Pane.new(80, 24, 0)
-  wait_for(terminal, edit screen, "Ribbon Lane")
-  terminal.add("q".bytes)
+  wait_for(terminal, edit screen, "Stilts Under the Banners")
+  terminal.add("\r".bytes)
+  wait_for(terminal, edit screen, "What should Bea do?")
+
+  // No limit is set on a parade's length, so pace up and down for far longer than anyone would.
+  for round in 1..=50 {
+    terminal.add("{back}.\r{ahead}.\r".repeat(10).bytes)
+    wait_for(terminal, edit screen, "Turns {round * 20},")
+  }
+
+  terminal.add("R".bytes)
+  wait_for(terminal, edit screen, "Turns 0,")
+  terminal.add("f\rf\r".bytes)
+  wait_for(terminal, edit screen, "No move: Bea is too tall")
+  terminal.add("d \rf\rf\rf\r.{ahead}\r".bytes)
+  wait_for(terminal, edit screen, "The judges applaud! Pair +10")
+  terminal.add("f\rf\rf\rd \r{ahead}{up}\r d\rf\rf\rf\r".bytes)
+  wait_for(terminal, edit screen, "★★★  30 of 30 points in 15 turns.")
+
+  // The replay runs by itself.
+  wait_for(terminal, edit screen, "Turns 2,")
+  terminal.add("qq".bytes)
 
   // Read to the end, since it can't end while the terminal's buffer is full.
   while tasks.limit_waits(10s, () => terminal.next()) is not none {}
