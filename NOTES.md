@@ -19,4 +19,19 @@
    taken for it.
 6. Nobody gets past a judging stand until the troupe has shown it a formation, and a formation is
    paid for once at each stand.
-7. The replay is the parade that was walked, and every street can be finished with full marks.
+7. The replay is the parade that was walked, and every route can be finished with full marks.
+
+## Other rules
+- A refused turn moves nobody and isn't counted. The orders stay, to be mended.
+- A turn in which nobody has a new order isn't played.
+- A dancer with no new order carries on as they are: standing, ducking or giving an arm.
+- A dancer may step onto a square that another is leaving, and four may turn in a ring.
+- A duck can be made in the open too, and still needs an arm.
+- A dancer who is giving an arm counts toward a formation, and one who is ducking doesn't.
+- A stand judges after every turn, so the troupe can come back for a formation that it left out.
+- It's possible to strand a dancer where no arm can reach. The game doesn't say so. Undo is the way out.
+- The parade ends as soon as the whole troupe is in the last two columns.
+- Par is the length of the route's own solution, plus a quarter, rounded up.
+- Every route is open from the start, and keeps its unfinished parade and its best stars until the
+  program ends.
+- The exit code is 0 after `q`, 130 after Ctrl-C, and 1 if there's no terminal.

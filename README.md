@@ -1,3 +1,62 @@
 # Stilts Under the Banners
 
-A puzzle for the terminal: lead a troupe of stilt dancers down a street hung with low banners.
+A puzzle for the terminal. Lead a troupe of stilt dancers down six streets hung with low banners,
+show the judges their formations, and then watch the parade replayed.
+
+    stet build
+    tmp/main
+
+It's made for a window of at least 80 by 24. It reads and saves no files, so stars last until you quit.
+
+## How to play
+Give each dancer an order, and press Enter to move them all together.
+
+      ·  ▶B4⇒ 2m  ·      Bea, on 4 m stilts, ducks under a 2 m banner,
+            ╱░░░         held by Gus's arm.
+      ·   G2  2m  ·      Gus is short enough to walk under it next turn.
+
+- Dancers never share or swap squares.
+- Anyone who is taller than a banner has to duck under it. A duck has to end beside a dancer who is
+  giving an arm, and diagonals count. That partner stands still and upright, and holds one dancer.
+- A rope hangs after each judging stand until the whole troupe stands in front of it in a formation
+  from its card, turned or mirrored any way. Each formation on the card earns its points once.
+- Reaching the end earns one star, with every formation two, and within par as well three.
+
+| Key | What it does |
+|-|-|
+| Arrows, `.` | Step, or stand |
+| `w` `a` `s` `d`, `x` | Duck in that direction, or on the spot |
+| Space | Give an arm |
+| `f` | Tell everyone to step ahead |
+| Tab, Shift-Tab, or an initial | Choose a dancer. An order goes on to the next by itself |
+| Enter | Move |
+| `u` or Backspace, `R` | Take back the orders or else the last turn, or start the route again |
+| `?` | Show the rules |
+| `q` or Esc | Go back to the menu, where `q` quits and `v` shows a route's solution |
+
+To get under the first banner, press Enter to start Ribbon Lane, and then `f`, Enter, `d`, Space, Enter.
+
+## What's proved
+- After every turn, no two dancers share a square or have swapped squares, each is where their order
+  sent them, and nobody is off the street, in an obstacle or upright under a banner that's too low.
+- Every ducking dancer has a separate neighbor's arm, and a pairing is found whenever one exists.
+- A turn is refused only if it breaks one of those rules or passes a rope, and then nothing changes.
+- A formation is recognized exactly when the troupe stands in it, at any place, turned or mirrored.
+- A formation is credited exactly when it's shown in front of its stand. Nobody gets past a stand,
+  and the parade can't end, until that stand has credited one.
+- Undo takes off just the last turn, and the replay advances through the kept turns one at a time.
+
+## What's only tested
+Adding up points and stars, reading the routes' pictures, the wording of refusals, the keys and the
+screens. Each route's solution is typed in key by key, and has to earn three stars and be replayed as
+it was played. Indexes and arithmetic are checked as the program runs.
+
+## The code
+| In src/ | What it has |
+|-|-|
+| street, dancer, route, carnival | The ground, the company, a puzzle, and the six puzzles |
+| pairing, turn | Who holds whom, and the rules of a turn |
+| formation, judging, parade | Recognizing formations, the stands, and a parade's history |
+| game, replay, app | The orders being given, the replay's position, and the menu's state |
+| view and the `_view` files | The screens and their keys |
+| board, curbside, palette, wording | The street from above and from the curb, its colors and its messages |
