@@ -66,17 +66,9 @@ pub fn Formation.is_shown_by(self, dancers: [Dancer]) -> Bool {
     if stands_at(dancers, @marks, facing, anchor) {
       Facing.all.has(facing) and any dancer in dancers { dancer.square == anchor }
     }
-  } by {
-    first_mark_is_filled(dancers, @marks, facing, anchor)
   }
 
   Facing.all.any(facing => dancers.any(dancer => fits(dancers, @marks, facing, dancer.square)))
-}
-
-proof fn first_mark_is_filled(dancers: [Dancer], marks: [Mark], facing: Facing, anchor: Square) {
-  claim if stands_at(dancers, marks, facing, anchor) {
-    any dancer in dancers { dancer.square == anchor }
-  }
 }
 
 // `anchor` is where the first mark goes.

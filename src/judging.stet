@@ -12,11 +12,6 @@ pub fn judge(stands: [Stand], dancers: [Dancer], earlier: Set<Award>) -> Set<Awa
 
   var awards = copy earlier
   for at, stand in stands {
-    invariant every award: Award {
-      awards.has(award)
-        == (earlier.has(award) or (award.stand < at and earns(stands, dancers, award)))
-    }
-
     if not dancers.all(dancer => stand.covers(dancer.square.x)) { continue }
     for position, figure in stand.card {
       invariant every award: Award {

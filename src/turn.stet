@@ -33,8 +33,6 @@ pub fn Troupe.new(take dancers: List<Dancer>) -> Troupe {
   claim succeeds == (are_apart(old dancers) and can_be_paired(old dancers))
 
   for i, dancer in dancers {
-    invariant are_apart(dancers[..i])
-
     if dancers[..i].find_where(other => other.square == dancer.square) is some(j) {
       fail Refusal.shared(dancers[j].who, dancer.who)
     }
