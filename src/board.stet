@@ -52,7 +52,7 @@ pub fn draw(route: Route, scene: Scene, orders: [Order], selected: Size?) -> Fra
   dancers = scene.troupe.dancers
   draw_links(edit frame, turn.landings(dancers, orders))
   for at, dancer in dancers {
-    draw_dancer(edit frame, dancer, at == selected)
+    draw_dancer(edit frame, route.street, dancer, at == selected)
     draw_arrow(edit frame, dancer.square, orders[at])
   }
 
@@ -138,9 +138,16 @@ pub fn token(dancer: Dancer, is_selected: Bool) -> Text {
   "{pointer}{who.initial}{who.height}"
 }
 
-fn draw_dancer(edit frame: Frame, dancer: Dancer, is_selected: Bool) {
+fn draw_dancer(edit frame: Frame, street: Street, dancer: Dancer, is_selected: Bool) {
   (column, row) = cell_of(dancer.square)
   frame.put(column, row, token(dancer, is_selected), palette.costume(dancer.who))
+
+  // An edge of the banner stays in sight, or there would be no telling that a dancer is under one.
+  ground = street.ground_at(dancer.square)
+  if ground is :banner(_) {
+    (_, _, style) = appearance(ground)
+    frame.put(column, row, if is_selected { "▶" } else { "░" }, style)
+  }
 }
 
 table arrow(order: Order) -> Str {

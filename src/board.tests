@@ -49,3 +49,9 @@ test "the selected dancer is always in sight, however narrow the window" {
     }
   }
 }
+
+test "a banner still shows beside the dancer who is under it" {
+  var walk = short_parade()
+  walk.play([:duck(:ahead), :arm])
+  expect draw(walk.route, walk.now(), [:duck(:here), :arm], none).text().contains("░b_")
+}

@@ -46,7 +46,7 @@ test "Space pauses, and the arrows go a turn at a time" {
   _ = viewer.press(" ")
   expect viewer.wait_a_beat().contains("Turns 0,")
   expect viewer.press("\x1b[D").contains("Turns 0,")
-  expect viewer.press("\x1b[C\x1b[C").contains(" b_")
+  expect viewer.press("\x1b[C\x1b[C").contains("░b_")
   expect viewer.press("\x1b[D").contains("Turns 1,") and viewer.wait_a_beat().contains("Turns 1,")
 }
 

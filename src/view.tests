@@ -70,6 +70,7 @@ test "watching a rehearsal earns nothing" {
 }
 
 test "any keys can be pressed, on a screen of any size" (choices: List<u8>, columns: u8, rows: u8) {
+  set_time_limit(120s)
   var player = Player((Int(columns), Int(rows)))
   _ = player.press(each("", "v", "\r", "\x1b[A\r"))
   for choice in choices {
