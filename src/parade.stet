@@ -1,7 +1,7 @@
 // A walk down one route, with every turn kept so that it can be undone or replayed.
 import ./judging { Award, has_scored, is_judged }
 import ./route { Route }
-import ./turn { Order, Troupe, is_legal, landings, nobody_swaps }
+import ./turn { Order, Troupe, has_the_same_cast, is_legal, landings, nobody_jumps, nobody_swaps }
 
 // How things stand between two turns.
 pub data Scene { troupe: Troupe, awards: Set<Award> }
@@ -9,11 +9,17 @@ pub data Scene { troupe: Troupe, awards: Set<Award> }
 // The scenes are shared, since the screen copies the whole game at every key.
 pub type Parade { pub readonly route: Route, pub readonly scenes: List<Frozen<Scene>> }
   claim @scenes.size > 0
+  claim @scenes[0].troupe == @route.troupe and @scenes[0].awards.is_empty()
   claim every i in 1..@scenes.size { follows(@route, @scenes[i - 1], @scenes[i]) }
   claim every scene in @scenes { is_behind_the_ropes(@route, scene) }
+  claim every scene in @scenes {
+    has_the_same_cast(@route.troupe.dancers, scene.troupe.dancers)
+  }
+  claim every method { identical(@route, old @route) }
 
 spec fn follows(route: Route, before: Scene, after: Scene) -> Bool {
-  nobody_swaps(before.troupe.dancers, after.troupe.dancers)
+  nobody_jumps(before.troupe.dancers, after.troupe.dancers)
+    and nobody_swaps(before.troupe.dancers, after.troupe.dancers)
     and every dancer in after.troupe.dancers { turn.has_room(dancer, route.street) }
     and is_judged(route.stands, after.troupe.dancers, before.awards, after.awards)
 }
@@ -28,6 +34,7 @@ spec fn is_behind_the_ropes(route: Route, scene: Scene) -> Bool {
 
 pub fn Parade.new(take route: Route) -> Parade {
   claim result.scenes.size == 1 and result.scenes[0].awards.is_empty()
+  claim identical(result.route, old route)
 
   start = Scene { troupe: route.troupe, awards: Set() }
   Parade { route, scenes: [Frozen.of(start)] }
@@ -43,9 +50,17 @@ pub fn Parade.rehearsed(route: Route) -> Parade {
   parade
 }
 
-pub fn Parade.now(self) -> read Scene { @scenes[@scenes.size - 1] }
+pub fn Parade.now(self) -> read Scene {
+  claim @scenes.last() is some(last) and identical(result, last)
 
-pub fn Parade.turns(self) -> Size { @scenes.size - 1 }
+  @scenes[@scenes.size - 1]
+}
+
+pub fn Parade.turns(self) -> Size {
+  claim result == @scenes[1..].size
+
+  @scenes.size - 1
+}
 
 pub fn Scene.rope(self, route: Route) -> Size {
   judging.rope(route.stands, @awards, route.street.length())

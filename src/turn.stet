@@ -153,6 +153,19 @@ pub spec fn nobody_swaps(before: [Dancer], after: [Dancer]) -> Bool {
   }
 }
 
+pub spec fn has_the_same_cast(before: [Dancer], after: [Dancer]) -> Bool {
+  before.size == after.size and every i in 0..after.size { after[i].who == before[i].who }
+}
+
+// Each dancer is who they were, and has gone one square at most, or none if they're giving an arm.
+pub spec fn nobody_jumps(before: [Dancer], after: [Dancer]) -> Bool {
+  has_the_same_cast(before, after) and every i in 0..after.size {
+    along = (after[i].square.x - before[i].square.x).abs()
+    across = (after[i].square.y - before[i].square.y).abs()
+    along + across <= if after[i].pose == :steadying { 0 } else { 1 }
+  }
+}
+
 pub spec fn can_be_paired(dancers: [Dancer]) -> Bool {
   any partners: Partners { is_pairing(dancers, partners) }
 }
