@@ -1,7 +1,11 @@
 // A walk down one route, with every turn kept so that it can be undone or replayed.
+import ./dancer { Dancer }
 import ./judging { Award, has_scored, is_judged }
 import ./route { Route }
-import ./turn { Order, Troupe, has_the_same_cast, is_legal, landings, nobody_jumps, nobody_swaps }
+import ./turn {
+  Order, Troupe, all_obeyed, has_the_same_cast, keeps_the_rules, landings, nobody_jumps,
+  nobody_swaps,
+}
 
 // How things stand between two turns.
 pub data Scene { troupe: Troupe, awards: Set<Award> }
@@ -11,7 +15,9 @@ pub type Parade { pub readonly route: Route, pub readonly scenes: List<Frozen<Sc
   claim @scenes.size > 0
   claim @scenes[0].troupe == @route.troupe and @scenes[0].awards.is_empty()
   claim every i in 1..@scenes.size { follows(@route, @scenes[i - 1], @scenes[i]) }
-  claim every scene in @scenes { is_behind_the_ropes(@route, scene) }
+  claim every scene in @scenes {
+    is_behind_the_ropes(@route, scene.awards, scene.troupe.dancers)
+  }
   claim every scene in @scenes {
     has_the_same_cast(@route.troupe.dancers, scene.troupe.dancers)
   }
@@ -25,11 +31,32 @@ spec fn follows(route: Route, before: Scene, after: Scene) -> Bool {
 }
 
 // Nobody is past a stand that hasn't seen a formation.
-spec fn is_behind_the_ropes(route: Route, scene: Scene) -> Bool {
+spec fn is_behind_the_ropes(route: Route, awards: Set<Award>, dancers: [Dancer]) -> Bool {
   every at in 0..route.stands.size {
-    has_scored(scene.awards, at)
-      or every dancer in scene.troupe.dancers { dancer.square.x <= route.stands[at].last_column }
+    has_scored(awards, at)
+      or every dancer in dancers { dancer.square.x <= route.stands[at].last_column }
   }
+}
+
+// Says whether these orders may be played in this scene. The ropes are stated from the stands, and
+// not by `Scene.rope`, so that a slip there can't excuse a refusal.
+pub spec fn allows(route: Route, scene: Scene, orders: [Order]) -> Bool {
+  dancers = scene.troupe.dancers
+  if orders.size != dancers.size { return false }
+  landed = landings(dancers, orders)
+  keeps_the_rules(dancers, landed, route.street)
+    and is_behind_the_ropes(route, scene.awards, landed)
+}
+
+// `after` is `before` with one more scene, in which everyone has done as they were told.
+pub spec fn has_played(before: Parade, orders: [Order], after: Parade) -> Bool {
+  identical(after.scenes[..after.scenes.size - 1], before.scenes)
+    and all_obeyed(before.now().troupe.dancers, orders, after.now().troupe.dancers)
+}
+
+// `after` is `before` without its last turn, if it had one.
+pub spec fn has_undone(before: Parade, after: Parade) -> Bool {
+  identical(after.scenes, before.scenes[..max(before.scenes.size - 1, 1)])
 }
 
 pub fn Parade.new(take route: Route) -> Parade {
@@ -70,8 +97,11 @@ pub fn Scene.points(self, route: Route) -> Int { judging.points(route.stands, @a
 
 // Returns the scene that these orders would lead to, or fails with a `turn.Refusal`.
 pub fn Parade.preview(self, orders: [Order]) -> Scene {
+  claim succeeds == allows(@route, @now(), orders)
   claim if succeeds {
-    follows(@route, @now(), result) and is_behind_the_ropes(@route, result)
+    all_obeyed(@now().troupe.dancers, orders, result.troupe.dancers)
+      and follows(@route, @now(), result)
+      and is_behind_the_ropes(@route, result.awards, result.troupe.dancers)
   }
 
   now = @now()
@@ -86,14 +116,8 @@ pub fn Parade.preview(self, orders: [Order]) -> Scene {
 
 pub fn Parade.play(edit self, orders: [Order]) {
   require orders.size == @now().troupe.dancers.size
-  spec before = old @now()
-  spec landed = landings(before.troupe.dancers, orders)
-  claim succeeds
-    == is_legal(before.troupe.dancers, landed, (old @route).street, before.rope(old @route))
-  claim if fails { identical(self, old self) }
-  claim if succeeds {
-    identical(@scenes[..@scenes.size - 1], old @scenes) and @now().troupe.dancers == landed
-  }
+  claim succeeds == allows(@route, old @now(), orders)
+  claim if succeeds { has_played(old self, orders, self) } else { identical(self, old self) }
 
   scene = @preview(orders)
   @scenes.push(Frozen.of(scene))
@@ -101,7 +125,7 @@ pub fn Parade.play(edit self, orders: [Order]) {
 
 // Takes back the last turn, if there is one.
 pub fn Parade.undo(edit self) {
-  claim identical(@scenes, (old @scenes)[..max((old @scenes).size - 1, 1)])
+  claim has_undone(old self, self)
 
   if @turns() > 0 { _ = @scenes.pop() }
 }

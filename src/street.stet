@@ -28,7 +28,12 @@ fn read_ground(mark: Char) -> Ground {
   }
 }
 
-pub fn Street.length(self) -> Size { @rows.map(row => row.size).max() else 0 }
+pub fn Street.length(self) -> Size {
+  claim every row in @rows { row.size <= result }
+  claim result == 0 or any row in @rows { row.size == result }
+
+  @rows.map(row => row.size).max() else 0
+}
 
 // Everything outside the street is blocked.
 pub fn Street.ground_at(self, square: Square) -> Ground {

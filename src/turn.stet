@@ -81,8 +81,7 @@ pub fn obey(dancer: Dancer, order: Order) -> Dancer {
 
 pub fn landings(dancers: [Dancer], orders: [Order]) -> List<Dancer> {
   require orders.size == dancers.size
-  claim result.size == dancers.size
-  claim every i in 0..dancers.size { has_obeyed(dancers[i], orders[i], result[i]) }
+  claim all_obeyed(dancers, orders, result)
 
   List.filled_by(dancers.size, i => obey(dancers[i], orders[i]))
 }
@@ -136,11 +135,15 @@ fn find_swap(before: [Dancer], after: [Dancer]) -> (Size, Size)? {
 
 // The rules of a turn, as the claims above state them.
 
-pub spec fn is_legal(before: [Dancer], after: [Dancer], street: Street, rope: Int) -> Bool {
+spec fn is_legal(before: [Dancer], after: [Dancer], street: Street, rope: Int) -> Bool {
+  keeps_the_rules(before, after, street) and every dancer in after { dancer.square.x <= rope }
+}
+
+pub spec fn keeps_the_rules(before: [Dancer], after: [Dancer], street: Street) -> Bool {
   are_apart(after)
     and nobody_swaps(before, after)
     and can_be_paired(after)
-    and every dancer in after { has_room(dancer, street) and dancer.square.x <= rope }
+    and every dancer in after { has_room(dancer, street) }
 }
 
 pub spec fn are_apart(dancers: [Dancer]) -> Bool { dancers.all_distinct(dancer => dancer.square) }
@@ -177,6 +180,12 @@ pub spec fn has_room(dancer: Dancer, street: Street) -> Bool {
     :blocked => false
     :banner(clearance) => dancer.pose == :ducking or dancer.who.height <= clearance
   }
+}
+
+pub spec fn all_obeyed(before: [Dancer], orders: [Order], after: [Dancer]) -> Bool {
+  before.size == orders.size
+    and after.size == orders.size
+    and every i in 0..orders.size { has_obeyed(before[i], orders[i], after[i]) }
 }
 
 spec fn has_obeyed(before: Dancer, order: Order, after: Dancer) -> Bool {
