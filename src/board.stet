@@ -43,7 +43,7 @@ pub fn draw(route: Route, scene: Scene, orders: [Order], selected: Size?) -> Fra
   draw_zone(
     edit frame,
     route.street,
-    route.finish_column,
+    route.finish_column(),
     route.street.length() - 1,
     "End",
     palette.good,

@@ -131,12 +131,17 @@ pub fn Parade.undo(edit self) {
 }
 
 pub fn Parade.is_finished(self) -> Bool {
+  spec length = @route.street.length()
+  claim result == every dancer in @now().troupe.dancers {
+    dancer.square.x == length - 2 or dancer.square.x == length - 1
+  }
+
   // The troupe can't finish without pleasing every stand.
-  claim if result and @now().troupe.dancers.size > 0 {
+  claim if result {
     every at in 0..@route.stands.size { has_scored(@now().awards, at) }
   }
 
-  @now().troupe.dancers.all(dancer => dancer.square.x >= @route.finish_column)
+  @now().troupe.dancers.all(dancer => dancer.square.x >= @route.finish_column())
 }
 
 // One star is for finishing, two are for full marks, and three are for full marks within par.

@@ -2,7 +2,7 @@
 import ./dancer { Dancer, Performer }
 import ./formation { Formation }
 import ./street { Square, Street }
-import ./turn { Order, Troupe }
+import ./turn { Order, Troupe, footing_refusal }
 
 pub data Figure { formation: Formation, points: Size }
 
@@ -16,13 +16,14 @@ pub data Route {
   street: Street,
   troupe: Troupe,
   stands: List<Stand>,
-  finish_column: Size,
   rehearsal: List<List<Order>>,  // The turns of one parade that earns full marks.
 }
-  where every stand in stands {
-    stand.last_column < finish_column
-      and every dancer in troupe.dancers { dancer.square.x <= stand.last_column }
-  }
+  where troupe.dancers.size > 0,
+    every dancer in troupe.dancers { footing_refusal(dancer, street, street.length()) is none },
+    every stand in stands {
+      stand.last_column < street.length() - finish_width
+        and every dancer in troupe.dancers { dancer.square.x <= stand.last_column }
+    }
 
 // The finish is the last two columns, which have room for the whole company.
 const finish_width = 2
@@ -49,9 +50,8 @@ pub fn Route.new(
 
   troupe = Troupe.new(dancers) catch _ { panic("each initial has a square to itself") }
   street = Street.from_picture(ground)
-  finish_column = street.length() - finish_width
   turns = rehearsal.words().map(word => word.char_list().map(read_order))
-  Route { name, tip, street, troupe, stands, finish_column, rehearsal: turns }
+  Route { name, tip, street, troupe, stands, rehearsal: turns }
 }
 
 fn read_order(symbol: Char) -> Order {
@@ -71,6 +71,8 @@ fn read_order(symbol: Char) -> Order {
   }
 }
 
+pub fn Route.finish_column(self) -> Int { @street.length() - finish_width }
+
 // The rehearsals were found by a search and are hard to match, so par allows a quarter more turns.
 pub fn Route.par(self) -> Size { @rehearsal.size + @rehearsal.size.ceil_div(4) }
 
@@ -86,5 +88,13 @@ test "a picture places the troupe, in the company's order, on open ground" {
     Dancer { who: :bea, square: Square { x: 0, y: 1 } },
     Dancer { who: :gus, square: Square { x: 1, y: 0 } },
   ]
-  expect route.street == Street.from_picture("..2..\n..#..") and route.finish_column == 3
+  expect route.street == Street.from_picture("..2..\n..#..") and route.finish_column() == 3
+}
+
+test "a rehearsal has a word for each turn, and a symbol for each order" {
+  expect Route.new("Lane", "", "B..", [], ".^v<>\nxwsad +").rehearsal == [
+    [:step(:here), :step(:up), :step(:down), :step(:back), :step(:ahead)],
+    [:duck(:here), :duck(:up), :duck(:down), :duck(:back), :duck(:ahead)],
+    [:arm],
+  ]
 }
