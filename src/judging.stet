@@ -1,7 +1,7 @@
 // What the judges pay for, and how far they let the troupe go.
 import ./dancer { Dancer }
 import ./formation { stands_in }
-import ./route { Stand }
+import ./route { Figure, Stand, on_offer, worth }
 
 // A stand's position on the route, and a figure's position on that stand's card.
 pub data Award { stand: Size, figure: Size }
@@ -67,6 +67,8 @@ pub fn rope(stands: [Stand], awards: Set<Award>, length: Size) -> Size {
 
 // Each figure on a card counts once, however often it was shown.
 pub fn points(stands: [Stand], awards: Set<Award>) -> Int {
+  claim result == paid(stands, awards)
+
   var total = 0
   for at, stand in stands {
     for position, figure in stand.card {
@@ -75,4 +77,40 @@ pub fn points(stands: [Stand], awards: Set<Award>) -> Int {
   }
 
   total
+}
+
+pub spec fn paid(stands: [Stand], awards: Set<Award>) -> Int {
+  range_list(0, stands.size).sum(at => paid_at(at, stands[at].card, awards))
+}
+
+spec fn paid_at(stand: Size, card: [Figure], awards: Set<Award>) -> Int {
+  range_list(0, card.size)
+    .sum(figure => if awards.has(Award { stand, figure }) { card[figure].points } else { 0 })
+}
+
+pub spec fn has_every_award(stands: [Stand], awards: Set<Award>) -> Bool {
+  every stand in 0..stands.size {
+    every figure in 0..stands[stand].card.size { awards.has(Award { stand, figure }) }
+  }
+}
+
+// Nobody is paid more than is on offer, and only a troupe that has shown everything is paid it all.
+pub proof fn full_marks_take_every_award(stands: [Stand], awards: Set<Award>) {
+  claim 0 <= paid(stands, awards) <= on_offer(stands)
+  claim (paid(stands, awards) == on_offer(stands)) == has_every_award(stands, awards)
+
+  if stands.last() is some(last) {
+    full_marks_take_every_award(stands[..stands.size - 1], awards)
+    a_full_card_takes_every_figure(stands.size - 1, last.card, awards)
+  }
+}
+
+proof fn a_full_card_takes_every_figure(stand: Size, card: [Figure], awards: Set<Award>) {
+  claim 0 <= paid_at(stand, card, awards) <= worth(card)
+  claim (paid_at(stand, card, awards) == worth(card))
+    == every figure in 0..card.size { awards.has(Award { stand, figure }) }
+
+  if card.size > 0 {
+    a_full_card_takes_every_figure(stand, card[..card.size - 1], awards)
+  }
 }

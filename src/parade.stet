@@ -1,7 +1,7 @@
 // A walk down one route, with every turn kept so that it can be undone or replayed.
 import ./dancer { Dancer }
-import ./judging { Award, has_scored, is_judged }
-import ./route { Route }
+import ./judging { Award, has_every_award, has_scored, is_judged }
+import ./route { Route, on_offer }
 import ./turn {
   Order, Troupe, all_obeyed, has_the_same_cast, keeps_the_rules, landings, nobody_jumps,
   nobody_swaps,
@@ -93,7 +93,14 @@ pub fn Scene.rope(self, route: Route) -> Size {
   judging.rope(route.stands, @awards, route.street.length())
 }
 
-pub fn Scene.points(self, route: Route) -> Int { judging.points(route.stands, @awards) }
+pub fn Scene.points(self, route: Route) -> Int {
+  claim result == judging.paid(route.stands, @awards)
+  claim 0 <= result <= on_offer(route.stands)
+  claim (result == on_offer(route.stands)) == has_every_award(route.stands, @awards)
+
+  proof judging.full_marks_take_every_award(route.stands, @awards)
+  judging.points(route.stands, @awards)
+}
 
 // Returns the scene that these orders would lead to, or fails with a `turn.Refusal`.
 pub fn Parade.preview(self, orders: [Order]) -> Scene {
@@ -146,6 +153,11 @@ pub fn Parade.is_finished(self) -> Bool {
 
 // One star is for finishing, two are for full marks, and three are for full marks within par.
 pub fn Parade.stars(self) -> Size {
+  claim (result >= 1) == @is_finished()
+  claim (result >= 2) == (@is_finished() and has_every_award(@route.stands, @now().awards))
+  claim (result == 3) == (result >= 2 and @turns() <= @route.par())
+  claim result <= 3
+
   if not @is_finished() { return 0 }
   if @now().points(@route) < @route.full_marks() { return 1 }
   if @turns() > @route.par() { 2 } else { 3 }

@@ -4,7 +4,9 @@ import ./formation { Formation }
 import ./street { Square, Street }
 import ./turn { Order, Troupe, footing_refusal }
 
-pub data Figure { formation: Formation, points: Size }
+// Every figure is worth something, or full marks could be had without showing them all.
+pub type Points = Size where it > 0
+pub data Figure { formation: Formation, points: Points }
 
 // The judges watch these columns, and pay for the figures on their card. A rope hangs after the
 // last column until they've seen one.
@@ -74,13 +76,23 @@ fn read_order(symbol: Char) -> Order {
 pub fn Route.finish_column(self) -> Int { @street.length() - finish_width }
 
 // The rehearsals were found by a search and are hard to match, so par allows a quarter more turns.
-pub fn Route.par(self) -> Size { @rehearsal.size + @rehearsal.size.ceil_div(4) }
+pub fn Route.par(self) -> Size {
+  claim 4 * (result - 1) < 5 * @rehearsal.size <= 4 * result
+
+  @rehearsal.size + @rehearsal.size.ceil_div(4)
+}
 
 pub fn Stand.covers(self, column: Int) -> Bool { @first_column <= column <= @last_column }
 
 pub fn Route.full_marks(self) -> Int {
+  claim result == on_offer(@stands)
+
   @stands.sum(stand => stand.card.sum(figure => figure.points))
 }
+
+pub spec fn on_offer(stands: [Stand]) -> Int { stands.sum(stand => worth(stand.card)) }
+
+pub spec fn worth(card: [Figure]) -> Int { card.sum(figure => figure.points) }
 
 test "a picture places the troupe, in the company's order, on open ground" {
   route = Route.new("Lane", "", ".G2..\nB.#..", [])
