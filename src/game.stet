@@ -1,8 +1,8 @@
 // A parade in progress, with the orders that the player is giving for its next turn.
 import ./dancer { Dancer, Performer }
-import ./parade { Parade }
+import ./parade { Parade, allows, has_played, has_undone }
 import ./route { Route }
-import ./turn { Order }
+import ./turn { Order, all_obeyed }
 
 pub type Game {
   pub readonly parade: Parade,
@@ -11,40 +11,82 @@ pub type Game {
   // The player has just tried to move with orders that were refused, or with none.
   pub readonly has_stumbled: Bool = false,
 }
+  claim @orders.size == @parade.now().troupe.dancers.size
+  claim @selected < @orders.size
+  claim every pub method { identical(@parade.route, (old @parade).route) }
+  claim every pub method except [go, undo, restart] { identical(@parade, old @parade) }
+
+// The orders would leave everyone just as they are.
+spec fn is_idle(game: Game) -> Bool {
+  dancers = game.parade.now().troupe.dancers
+  all_obeyed(dancers, game.orders, dancers)
+}
+
+// Nothing has been done toward the next turn.
+pub spec fn is_fresh(game: Game) -> Bool {
+  is_idle(game) and game.selected == 0 and not game.has_stumbled
+}
 
 pub fn Game.new(take route: Route) -> Game {
+  claim identical(result.parade.route, old route) and result.parade.turns() == 0
+  claim is_fresh(result)
+
   orders = route.troupe.holding_orders()
   Game { parade: Parade(route), orders }
 }
 
 pub fn Game.dancers(self) -> [Dancer] { @parade.now().troupe.dancers }
 
-pub fn Game.has_new_orders(self) -> Bool { @orders != @parade.now().troupe.holding_orders() }
+pub fn Game.has_new_orders(self) -> Bool {
+  claim result == not is_idle(self)
+
+  @orders != @parade.now().troupe.holding_orders()
+}
 
 // Gives the selected dancer an order, and goes on to the next dancer.
 pub fn Game.give(edit self, order: Order) {
+  claim @orders == (old @orders).with_item_at(old @selected, order)
+  claim @selected == (old @selected + 1) % @orders.size and not @has_stumbled
+
   @orders[@selected] = order
   @has_stumbled = false
   @select_next(1)
 }
 
 pub fn Game.give_everyone(edit self, order: Order) {
+  claim every given in @orders { given == order }
+  claim @selected == old @selected and not @has_stumbled
+
   @orders = List.filled(@orders.size, order)
   @has_stumbled = false
 }
 
 pub fn Game.select_next(edit self, offset: Int) {
+  claim @orders == old @orders
+
   @selected = (@selected + offset).floor_mod(@orders.size)
 }
 
 // Does nothing if that performer isn't in this troupe.
 pub fn Game.select(edit self, who: Performer) {
+  claim @orders == old @orders
+
   if @dancers().find_where(dancer => dancer.who == who) is some(at) { @selected = at }
 }
 
 // Plays the turn. Refused orders are kept for the player to mend, and the screen says what's wrong
 // with them. A turn in which nothing would change isn't played, so a stray Enter costs nothing.
 pub fn Game.go(edit self) {
+  spec before = old self
+  claim if not is_idle(before) and allows(@parade.route, before.parade.now(), before.orders) {
+    has_played(before.parade, before.orders, @parade) and is_fresh(self)
+  } else {
+    identical(@parade, before.parade)
+      and @orders == before.orders
+      and @selected == before.selected
+      and @has_stumbled
+  }
+
   @has_stumbled = true
   if not @has_new_orders() { return }
   @parade.play(@orders) catch turn.Refusal(_) { return }
@@ -53,11 +95,23 @@ pub fn Game.go(edit self) {
 
 // Takes back the orders that have been given, or the last turn if there are none.
 pub fn Game.undo(edit self) {
+  claim if is_idle(old self) {
+    has_undone(old @parade, @parade)
+  } else {
+    identical(@parade, old @parade)
+  }
+
+  claim is_fresh(self)
+
   if not @has_new_orders() { @parade.undo() }
   @begin_turn()
 }
 
-pub fn Game.restart(edit self) { self = Game(@parade.route) }
+pub fn Game.restart(edit self) {
+  claim @parade.turns() == 0 and is_fresh(self)
+
+  self = Game(@parade.route)
+}
 
 fn Game.begin_turn(edit self) {
   @orders = @parade.now().troupe.holding_orders()

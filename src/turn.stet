@@ -64,7 +64,11 @@ table pose_for(order: Order) -> Pose {
 }
 
 // Returns the orders that leave everyone as they are.
-pub fn Troupe.holding_orders(self) -> List<Order> { @dancers.map(dancer => hold(dancer.pose)) }
+pub fn Troupe.holding_orders(self) -> List<Order> {
+  claim all_obeyed(@dancers, result, @dancers)
+
+  @dancers.map(dancer => hold(dancer.pose))
+}
 
 table hold(pose: Pose) -> Order {
   :standing  => :step(:here)
