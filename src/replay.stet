@@ -7,34 +7,54 @@ pub type Replay {
   pub readonly is_playing: Bool = true,
 }
   claim @turn < @parade.scenes.size
+  claim every method { identical(@parade, old @parade) }
 
-pub fn Replay.new(take parade: Parade) -> Replay { Replay { parade } }
+pub fn Replay.new(take parade: Parade) -> Replay {
+  claim has_just_begun(result, old parade)
 
-pub fn Replay.scene(self) -> read Scene { @parade.scenes[@turn] }
+  Replay { parade }
+}
+
+pub spec fn has_just_begun(replay: Replay, parade: Parade) -> Bool {
+  identical(replay.parade, parade) and replay.turn == 0 and replay.is_playing
+}
+
+pub fn Replay.scene(self) -> read Scene {
+  claim identical(result, @parade.scenes[@turn])
+
+  @parade.scenes[@turn]
+}
 
 pub fn Replay.is_at_end(self) -> Bool { @turn == @parade.turns() }
 
 // Shows the next turn, and stops at the last.
 pub fn Replay.tick(edit self) {
-  claim identical(@parade, old @parade)
   claim @turn == min(old @turn + 1, @parade.scenes.size - 1)
+  claim @is_playing == (old @is_playing and @turn < @parade.turns())
 
   if not @is_at_end() { @turn += 1 }
   if @is_at_end() { @is_playing = false }
 }
 
 pub fn Replay.step_forward(edit self) {
+  claim @turn == min(old @turn + 1, @parade.turns()) and not @is_playing
+
   @tick()
   @is_playing = false
 }
 
 pub fn Replay.step_back(edit self) {
+  claim @turn == max(old @turn - 1, 0) and not @is_playing
+
   if @turn > 0 { @turn -= 1 }
   @is_playing = false
 }
 
 // Pauses or carries on. At the end, it starts again.
 pub fn Replay.toggle(edit self) {
+  claim @turn == if old @turn == @parade.turns() { 0 } else { old @turn }
+  claim @is_playing != old @is_playing
+
   if @is_at_end() { @turn = 0 }
   @is_playing = not @is_playing
 }
