@@ -1,7 +1,7 @@
 // A sitting at the game: a parade on each route, the best that each has gone, and what's on screen.
-import ./game { Game }
+import ./game { Game, is_fresh }
 import ./parade { Parade }
-import ./replay { Replay }
+import ./replay { Replay, has_just_begun }
 import ./route { Route }
 
 pub type Screen = menu | playing | replay(Replay) | rehearsal(Replay)
@@ -21,15 +21,42 @@ pub fn App.new(routes: [Route]) -> App {
 }
 
 pub fn App.choose_next(edit self, offset: Int) {
+  claim identical(@entries, old @entries) and @chosen < @entries.size
+
   @chosen = (@chosen + offset).floor_mod(@entries.size)
 }
 
 pub fn App.watch_rehearsal(edit self) {
+  require @chosen < @entries.size
+  claim identical(self, App { ..old self, screen: @screen })
+  claim @screen is :rehearsal(replay)
+    and identical(replay.parade.route, @entries[@chosen].game.parade.route)
+
   @screen = :rehearsal(Replay(Parade.rehearsed(@entries[@chosen].game.parade.route)))
 }
 
 // Replays the chosen parade if it has just finished, and clears its route for another try.
 pub fn App.replay_if_finished(edit self) {
+  require @chosen < @entries.size
+  spec before = old @entries[@chosen]
+  spec walked = before.game.parade
+  claim @chosen == old @chosen and @entries.size == (old @entries).size
+  claim every at in 0..@entries.size {
+    at == @chosen or identical(@entries[at], (old @entries)[at])
+  }
+
+  claim if walked.is_finished() {
+    Entry { game, stars } = @entries[@chosen]
+    @screen is :replay(replay)
+      and has_just_begun(replay, walked)
+      and stars == max(before.stars, walked.stars())
+      and identical(game.parade.route, walked.route)
+      and game.parade.turns() == 0
+      and is_fresh(game)
+  } else {
+    identical(self, old self)
+  }
+
   edit entry = @entries[@chosen]
   if not entry.game.parade.is_finished() { return }
   entry.stars = max(entry.stars, entry.game.parade.stars())
@@ -39,6 +66,8 @@ pub fn App.replay_if_finished(edit self) {
 
 // Goes back to the menu. After the player's own replay, that offers the next route.
 pub fn App.leave(edit self) {
+  claim identical(@entries, old @entries) and @screen is :menu
+
   if @screen is :replay(_) { @choose_next(1) }
   @screen = :menu
 }

@@ -69,6 +69,8 @@ pub fn Parade.new(take route: Route) -> Parade {
 
 // Returns the finished parade that the route's rehearsal describes.
 pub fn Parade.rehearsed(route: Route) -> Parade {
+  claim identical(result.route, route)
+
   var parade = Parade(route)
   for orders in route.rehearsal {
     parade.play(orders) catch _ { panic("a rehearsal keeps the rules") }
