@@ -31,6 +31,7 @@ pub type Troupe { pub readonly dancers: List<Dancer>, pub readonly partners: Par
 pub fn Troupe.new(take dancers: List<Dancer>) -> Troupe {
   claim if succeeds { result.dancers == old dancers }
   claim succeeds == (are_apart(old dancers) and can_be_paired(old dancers))
+  claim if fails Refusal(reason) { is_true_of_the_group(reason, old dancers) }
 
   for i, dancer in dancers {
     if dancers[..i].find_where(other => other.square == dancer.square) is some(j) {
@@ -95,6 +96,9 @@ pub fn Troupe.after(self, orders: [Order], street: Street, rope: Int) -> Troupe 
   require orders.size == @dancers.size
   claim if succeeds { result.dancers == landings(@dancers, orders) }
   claim succeeds == is_legal(@dancers, landings(@dancers, orders), street, rope)
+  claim if fails Refusal(reason) {
+    is_true(reason, @dancers, landings(@dancers, orders), street, rope)
+  }
 
   landed = landings(@dancers, orders)
   for dancer in landed {
@@ -124,7 +128,7 @@ pub fn footing_refusal(dancer: Dancer, street: Street, rope: Int) -> Refusal? {
 fn find_swap(before: [Dancer], after: [Dancer]) -> (Size, Size)? {
   require before.size == after.size
   claim (result is none) == nobody_swaps(before, after)
-  claim if result is some((i, j)) { i < j < after.size }
+  claim if result is some((i, j)) { i < j < after.size and have_swapped(before, after, i, j) }
 
   for j in 0..after.size {
     for i in 0..j {
@@ -208,4 +212,57 @@ spec fn has_gone(from: Square, heading: Heading, to: Square) -> Bool {
     :back => to.x == from.x - 1 and to.y == from.y
     :ahead => to.x == from.x + 1 and to.y == from.y
   }
+}
+
+// What each refusal tells the player. The dancers that it names really did break that rule.
+
+spec fn is_true(
+  reason: Refusal,
+  before: [Dancer],
+  after: [Dancer],
+  street: Street,
+  rope: Int,
+) -> Bool {
+  match reason {
+    :roped_off(who) => any dancer in after { dancer.who == who and dancer.square.x > rope }
+    :blocked(who) => any dancer in after { dancer.who == who and not could_duck(dancer, street) }
+    :too_tall(who) => any dancer in after {
+      dancer.who == who and not has_room(dancer, street) and could_duck(dancer, street)
+    }
+    :swapped(a, b) => any j in 0..after.size {
+      any i in 0..j {
+        after[i].who == a and after[j].who == b and have_swapped(before, after, i, j)
+      }
+    }
+    :shared(_, _) | :no_arm(_) | :too_few_arms => is_true_of_the_group(reason, after)
+  }
+}
+
+spec fn is_true_of_the_group(reason: Refusal, dancers: [Dancer]) -> Bool {
+  match reason {
+    :shared(a, b) => any j in 0..dancers.size {
+      any i in 0..j {
+        dancers[i].who == a and dancers[j].who == b and dancers[i].square == dancers[j].square
+      }
+    }
+    :no_arm(who) => any dancer in dancers { dancer.who == who and ducks_alone(dancer, dancers) }
+    :too_few_arms => {
+      not can_be_paired(dancers) and every dancer in dancers { not ducks_alone(dancer, dancers) }
+    }
+    else => false
+  }
+}
+
+spec fn could_duck(dancer: Dancer, street: Street) -> Bool {
+  has_room(Dancer { ..dancer, pose: :ducking }, street)
+}
+
+spec fn have_swapped(before: [Dancer], after: [Dancer], i: Int, j: Int) -> Bool {
+  0 <= i < j < min(before.size, after.size)
+    and after[i].square == before[j].square
+    and after[j].square == before[i].square
+}
+
+spec fn ducks_alone(dancer: Dancer, dancers: [Dancer]) -> Bool {
+  dancer.pose == :ducking and every other in dancers { not pairing.is_support(other, dancer) }
 }
