@@ -180,11 +180,13 @@ fn judges_card(route: Route, scene: Scene) {
     })
   }
 
-  ui.panel(
-    "Judges",
-    width: :fill,
-    () => ui.text("The judging is over. Bring everyone to the end of the street."),
-  )
+  advice = if scene.points(route) == route.full_marks() {
+    "The judging is over. Bring everyone to the end of the street."
+  } else {
+    "You can go back for a formation that you left out, or bring everyone to the end of the street."
+  }
+
+  ui.panel("Judges", width: :fill, () => ui.text(advice))
 }
 
 fn draw_figure(edit frame: Frame, left: Int, figure: Figure, is_shown: Bool) {

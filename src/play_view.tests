@@ -4,6 +4,7 @@ import ./parade { Parade }
 
 const up = "\x1b[A"
 const down = "\x1b[B"
+const left = "\x1b[D"
 const right = "\x1b[C"
 
 fn screen_after(keys: Str, route_number: Int = 0, rows: Int = 24) -> Text {
@@ -72,8 +73,8 @@ fn card_text(route: Route, scene: Scene) -> Text {
 
 // Reads a figure off the card as a player would, and returns its title and its picture.
 fn read_figure(card: Str, position: Int) -> (Text, Text) {
-  left = 2 + 18 * position
-  rows = card.lines()[1..6].map(line => copy line.char_list()[left..left + 18])
+  start = 2 + 18 * position
+  rows = card.lines()[1..6].map(line => copy line.char_list()[start..start + 18])
   title = rows[0].map(symbol => "{symbol}").join("")
   picture = rows[1..].map(row => row.chunks(3).map(cell => "{cell[0]}").join("")).join("/")
   (title.trim(), picture.replace("●", "o").replace("·", ".").replace(" ", "."))
@@ -141,4 +142,15 @@ test "a later stand's award is announced, applauded and added to the score" {
   expect after.contains("The judges applaud! Vee +15, Pendant +30")
   expect after.contains("Turns 19, par 29") and after.contains("Points 75 of 75")
   expect not press(edit game, "f\r").contains("applaud")
+}
+
+test "the judging isn't called over while the troupe could go back for a formation" {
+  // They show the Slant, and march past the stand without the Pair.
+  var game = rehearsed_game(0, 5)
+  var screen = press(edit game, "f\rf\rf\r")
+  expect screen.contains("Points 20 of 30") and not screen.contains("The judging is over.")
+  expect screen.contains("You can go back")
+
+  screen = press(edit game, "{left}{left}\r{left}.\r")
+  expect screen.contains("Points 30 of 30") and screen.contains("The judging is over.")
 }
