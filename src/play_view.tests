@@ -154,3 +154,72 @@ test "the judging isn't called over while the troupe could go back for a formati
   screen = press(edit game, "{left}{left}\r{left}.\r")
   expect screen.contains("Points 30 of 30") and screen.contains("The judging is over.")
 }
+
+// Returns the rows of the troupe's panel.
+fn roster_on(screen: Str) -> List<Text> {
+  var rows = List<Text>()
+  for line in screen.lines() {
+    row = (line.strip_prefix("│") else continue).cut_text("│").0.trim()
+    if not row.is_empty() { rows.push(row) }
+  }
+
+  rows
+}
+
+test "each order's key gives that order to the chosen dancer, and the roster names it" {
+  orders: List<(Text, Order, Text)> = [
+    (up, :step(:up), "step up"),
+    (down, :step(:down), "step down"),
+    (left, :step(:back), "step back"),
+    (right, :step(:ahead), "step ahead"),
+    (".", :step(:here), "stand"),
+    ("w", :duck(:up), "duck up"),
+    ("s", :duck(:down), "duck down"),
+    ("a", :duck(:back), "duck back"),
+    ("d", :duck(:ahead), "duck ahead"),
+    ("x", :duck(:here), "duck here"),
+    (" ", :arm, "give an arm"),
+  ]
+  for (key, order, words) in orders {
+    var game = Game(carnival.routes[1])
+    screen = press(edit game, "c{key}")
+    expect game.orders == [:step(:here), order, :step(:here)]
+    expect roster_on(screen) == ["B4 Bea 4m  stand", "C3 Cal 3m  {words}", "▶G2 Gus 2m  stand"]
+  }
+}
+
+test "the roster names each duck's own partner, and the street shows the orders" {
+  var game = rehearsed_game(2, 2)
+  screen = press(edit game, " d d")
+  expect roster_on(screen) == [
+    "▶B4 Bea 4m  give an arm",
+    "C3 Cal 3m  duck ahead, held by Bea",
+    "G2 Gus 2m  give an arm",
+    "I4 Ivy 4m  duck ahead, held by Gus",
+  ]
+  expect screen.contains("C3⇒") and screen.contains("I4⇒")
+  expect screen.contains("Press Enter to move.")
+}
+
+test "the street, the roster and the prompt agree on who is chosen" {
+  who = each(Performer.all)
+  screen = screen_after(each("{who.initial}", "\t".repeat(Int(who))), 5)
+  expect screen.count("▶") == 2 and screen.count("▶{who.initial}") == 2
+  expect screen.contains("What should {who.title} do?")
+}
+
+test "the street follows a chosen dancer who is far ahead of the rest" {
+  var game = Game(Route("Mall", "", "B{".".repeat(30)}G...", []))
+  expect press(edit game, "g").count("▶G2") == 2
+  expect press(edit game, "b").count("▶B4") == 2
+}
+
+test "a warning says No move only after Enter" {
+  expect not screen_after(each("f\rf", "f\rf\rd")).contains("No move")
+}
+
+test "u and Backspace take back the orders, and then one turn" {
+  key = each("u", "\x7f")
+  expect screen_after("f\rd \rf{key}") == screen_after("f\rd \r")
+  expect screen_after("f\rd \rf{key}{key}") == screen_after("f\r")
+}
