@@ -1,3 +1,4 @@
+import ./board
 import ./carnival
 import ./parade { Parade }
 
@@ -57,4 +58,42 @@ test "every turn of every rehearsal fits in 80 by 24, with the crowd's view belo
     screen = viewer.wait_a_beat()
     expect screen.contains("▾") and screen.contains("go on") and not screen.contains("…")
   }
+}
+
+test "the replay draws the turn that it's on, from above and from the curb, with its points" {
+  var viewer = Viewer()
+  walk = Parade.rehearsed(carnival.routes[0])
+  for number, scene in walk.scenes {
+    screen = viewer.press(if number == 0 { "" } else { "\x1b[C" })
+    points = if number < 5 { 0 } else if number == 5 { 20 } else { 30 }
+    expect screen.contains("Points {points} of 30")
+
+    above = board.draw(walk.route, scene, scene.troupe.holding_orders(), none).text()
+    for row, line in above.lines() { expect screen.lines()[row + 1].trim() == line.trim() }
+
+    var curb = tui.Frame.new((80, curbside.height))
+    curbside.draw(edit curb, walk.route, scene, number, number is 5 | 6 | 15)
+    expect screen.contains(curb.text())
+  }
+}
+
+test "a replay applauds each figure of every stand once" {
+  course = carnival.routes[each(0..carnival.routes.size)]
+  var viewer = Viewer(), applauded = List<Text>()
+  viewer.replay = Replay(Parade.rehearsed(course))
+  while not viewer.replay.is_at_end() {
+    screen = viewer.wait_a_beat()
+    (_, some(rest)) = screen.cut_text("The judges applaud! ") else continue
+    for award in rest.cut('\n').0.split(',') { applauded.push(award.trim()) }
+  }
+
+  figures = course.stands.flat_map(stand => stand.card)
+  expect applauded.sorted()
+    == figures.map(figure => "{figure.formation.name} +{figure.points}").sorted()
+}
+
+test "the replay offers the keys that work, whether it's playing or paused" {
+  var viewer = Viewer()
+  expect viewer.press("").contains("Space pause  ←→ turn by turn  q go on")
+  expect viewer.press(" ").contains("Space play  ←→ turn by turn  Enter go on")
 }

@@ -1,0 +1,30 @@
+import ./parade { Parade }
+import ./route { Stand }
+
+// Bea ducks under a 1 m banner on Cal's arm, and Gus stands under a 2 m one.
+fn seen(turn: Size, is_cheering: Bool) -> Text {
+  stand = Stand { first_column: 3, last_column: 5, card: [] }
+  var walk = Parade(Route("Lane", "", "B1.G2...\nC.#.....", [stand]))
+  walk.play([:duck(:ahead), :arm, :step(:ahead)])
+  var frame = Frame.new((44, height))
+  draw(edit frame, walk.route, walk.now(), turn, is_cheering)
+  frame.text()
+}
+
+test "the crowd sees each dancer's place, pose and height, and how low each banner hangs" {
+  expect seen(0, false).lines() == [
+    `▾──▾──▾──▾──▾──▾──▾──▾──▾──▾──▾──▾──▾──▾──▾─`,
+    `                 ██             ██`,
+    `                 ██             ██`,
+    `               C ██             ▼▼`,
+    `              ─█─▼▼              G`,
+    `               ║  _B            /█\`,
+    `               ║ / \             ║`,
+    `               ╨ \ /    ▓▓       ╨`,
+    `▔▔▔▔▔▔▔▔▔▔▔▔▔▔▔▔▔▔▔▔▔▔▔▔▔▔▔═══ Judges ════▔▔`,
+  ]
+}
+
+test "a cheer brings confetti, and only a dancer whose arms are free waves back" {
+  expect seen(1, true).contains(each("*", `\G/`, "─█─", "_B"))
+}
