@@ -93,3 +93,26 @@ test "marching on past the finish doesn't skip the replay" {
   var player = Player()
   expect player.press("\r{rehearsal_keys(0)}f\rf\r").contains("Here comes the parade!")
 }
+
+test "the menu gives each route its own troupe, stars and progress" {
+  var player = Player()
+  menu = player.press("{down}\r{rehearsal_keys(1)}q\rf\rq")
+  expect menu.lines().filter(line => line.contains("dancers")).map(line => line.trim()) == [
+    "Ribbon Lane       2 dancers   ☆☆☆",
+    "Bakers' Row       3 dancers   ★★★",
+    "▶ Laundry Alley     4 dancers   ☆☆☆  1 turn in",
+    "Fountain Square   4 dancers   ☆☆☆",
+    "The Long Arcade   5 dancers   ☆☆☆",
+    "Grand Avenue      6 dancers   ☆☆☆",
+  ]
+}
+
+test "v shows the chosen route's solution, and watching all of it leaves the parade as it was" {
+  var player = Player()
+  _ = player.press("{down}\rf\rdq")
+  before = copy player.state
+  expect player.press("v").contains("Bakers' Row: rehearsal")
+  expect player.press("\x1b[C".repeat(23)).contains("The troupe takes a bow.")
+  _ = player.press(each("\r", "q", "\x1b"))
+  expect player.state == before
+}
