@@ -165,3 +165,17 @@ test "a window of 80 columns shows the whole troupe, on every turn of the longes
     expect scene.troupe.dancers.all(dancer => window.text().contains(token(dancer, false).trim()))
   }
 }
+
+test "a window of 80 columns shows the next rope well before the troupe reaches it" {
+  walk = Parade.rehearsed(carnival.routes[5])
+  for scene in walk.scenes {
+    var window = Frame.new((80, 11))
+    picture = draw(walk.route, scene, scene.troupe.holding_orders(), none)
+    put_in_view(edit window, picture, scene.troupe.dancers, 0)
+    expect window.text().contains("┇") == picture.text().contains("┇")
+  }
+}
+
+test "a banner is joined only to one of the same height" {
+  expect corner("112B.\n12#..\n.....", [:arm])[..3] == ["1m  1m  2m", "░░", "1m  2m ▓▓▓"]
+}

@@ -223,3 +223,10 @@ test "u and Backspace take back the orders, and then one turn" {
   expect screen_after("f\rd \rf{key}") == screen_after("f\rd \r")
   expect screen_after("f\rd \rf{key}{key}") == screen_after("f\r")
 }
+
+test "the legend names the keys that the tests above press" {
+  expect screen_after("").lines()[22..].map(line => line.trim()) == [
+    "←↑↓→ step  . stand  wasd duck  x duck here  Space arm  f all ahead",
+    "Enter move  Tab next dancer  u undo  R restart  ? rules  q menu",
+  ]
+}

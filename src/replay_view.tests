@@ -97,3 +97,9 @@ test "the replay offers the keys that work, whether it's playing or paused" {
   expect viewer.press("").contains("Space pause  ←→ turn by turn  q go on")
   expect viewer.press(" ").contains("Space play  ←→ turn by turn  Enter go on")
 }
+
+test "an arrow pauses a replay that's playing" {
+  var viewer = Viewer()
+  stepped = viewer.press(each("\x1b[C", "\x1b[D"))
+  expect viewer.wait_a_beat() == stepped
+}

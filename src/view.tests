@@ -1,4 +1,5 @@
 import ./carnival
+import ./dancer { Performer }
 import ./parade
 import ./turn { Order }
 
@@ -115,4 +116,14 @@ test "v shows the chosen route's solution, and watching all of it leaves the par
   expect player.press("\x1b[C".repeat(23)).contains("The troupe takes a bow.")
   _ = player.press(each("\r", "q", "\x1b"))
   expect player.state == before
+}
+
+test "the menu pictures the chosen route's troupe, and names its keys" {
+  var player = Player()
+  number = each(0..carnival.routes.size)
+  menu = player.press(down.repeat(number))
+  picture = menu.lines()[3..11].join("")
+  expect Performer.all.filter(who => picture.contains("{who.initial}"))
+    == carnival.routes[number].troupe.dancers.map(dancer => dancer.who)
+  expect menu.contains("↑↓ choose  Enter play  v watch a solution  ? rules  q quit")
 }
