@@ -13,8 +13,8 @@
 2. Every ducking dancer has an upright neighbor's arm, and no arm holds two dancers.
 3. A turn that keeps the rules is never refused. If the ducks can be paired with arms at all, the
    program pairs them.
-4. Nobody walks through an obstacle or off the street, or stands upright under a banner that's too
-   low for them.
+4. Nobody goes more than one square in a turn, walks through an obstacle or off the street, or stands
+   upright under a banner that's too low for them.
 5. A formation is recognized wherever it stands and whichever way it faces, and nothing else is
    taken for it.
 6. Nobody gets past a judging stand until the troupe has shown it a formation, and a formation is
@@ -29,6 +29,8 @@
 - A duck can be made in the open too, and still needs an arm.
 - A dancer who is giving an arm counts toward a formation, and one who is ducking doesn't.
 - A stand judges after every turn, so the troupe can come back for a formation that it left out.
+- The card on show is that of the first stand that has points left and that someone hasn't passed.
+  The screen says that the judging is over only when every formation has been shown.
 - It's possible to strand a dancer where no arm can reach. The game doesn't say so. Undo is the way out.
 - The parade ends as soon as the whole troupe is in the last two columns.
 - Par is the length of the route's own solution, plus a quarter, rounded up.

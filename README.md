@@ -37,19 +37,45 @@ Give each dancer an order, and press Enter to move them all together.
 To get under the first banner, press Enter to start Ribbon Lane, and then `f`, Enter, `d`, Space, Enter.
 
 ## What's proved
+These hold on any route, and not just the six.
+
+- A parade starts with its route's troupe and no points, and stays on that route with those performers.
 - After every turn, no two dancers share a square or have swapped squares, each is where their order
-  sent them, and nobody is off the street, in an obstacle or upright under a banner that's too low.
+  sent them, at most one square away, and nobody is off the street, in an obstacle or upright under a
+  banner that's too low.
 - Every ducking dancer has a separate neighbor's arm, and a pairing is found whenever one exists.
-- A turn is refused only if it breaks one of those rules or passes a rope, and then nothing changes.
+- A move plays the orders that were given, unless they change nothing, break one of those rules or pass
+  a rope. Then nobody moves, and the orders stay. The preview allows what the rules allow.
+- The reason for which the troupe refuses a turn is true of the dancers that it names.
 - A formation is recognized exactly when the troupe stands in it, at any place, turned or mirrored.
-- A formation is credited exactly when it's shown in front of its stand. Nobody gets past a stand,
-  and the parade can't end, until that stand has credited one.
-- Undo takes off just the last turn, and the replay advances through the kept turns one at a time.
+- A formation is credited exactly when a turn ends with it shown in front of its stand. Nobody gets past
+  a stand, and the parade can't end, until that stand has credited one.
+- The points are those of the credited formations, each counted once.
+- A parade is finished exactly when the whole troupe is in the last two columns. That earns one star,
+  with every formation two, and within par as well three. Par is the solution's length plus a quarter,
+  rounded up.
+- Undo takes back the new orders, or else just the last turn, and a restart goes back to the start.
+  Giving an order or choosing a dancer never changes the parade.
+- A finished parade is handed to the replay as it was walked, and its route keeps the better of its old
+  and new stars. The replay starts at the beginning, goes one turn at a time in either direction, can
+  start again from the end, and never changes the parade.
+
+The proofs stop at the methods of `Game`, `Replay` and `App` that the keys call, and say nothing about
+what's drawn. They cover calls that return, so they don't rule out a panic.
 
 ## What's only tested
-Adding up points and stars, reading the routes' pictures, the wording of refusals, the keys and the
-screens. Each route's solution is typed in key by key, and has to earn three stars and be replayed as
-it was played. Indexes and arithmetic are checked as the program runs.
+- **The keys:** which method each one calls, which dancer or route it chooses, and that the game looks
+  for the finish after a move.
+- **The screens.** The street is read back square by square on every turn of every solution, and so is
+  every judges' card. Each arrow, link, refusal and verdict has an example, as do the roster, the menu and
+  the view from the curb. Nothing checks the colors, or the wording of the tips and the page of rules.
+- **The six routes:** reading their pictures, and that they can be won. Each route's solution is typed in
+  key by key, and has to earn three stars and be replayed as it was played.
+
+## What's checked as it runs
+Indexes and arithmetic. A route is also checked when it's made: it has at least one dancer, each starts
+with room to stand and behind every rope, every stand is before the finish, and every formation is worth
+at least a point.
 
 ## The code
 | In src/ | What it has |
