@@ -127,3 +127,8 @@ test "the menu pictures the chosen route's troupe, and names its keys" {
     == carnival.routes[number].troupe.dancers.map(dancer => dancer.who)
   expect menu.contains("↑↓ choose  Enter play  v watch a solution  ? rules  q quit")
 }
+
+test "one turn too many on the arrow keys doesn't skip the replay" {
+  var player = Player()
+  expect player.press("\r{rehearsal_keys(0)}\x1b[C\x1b[C\r").contains("Ribbon Lane: replay")
+}
