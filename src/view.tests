@@ -132,3 +132,14 @@ test "one turn too many on the arrow keys doesn't skip the replay" {
   var player = Player()
   expect player.press("\r{rehearsal_keys(0)}\x1b[C\x1b[C\r").contains("Ribbon Lane: replay")
 }
+
+test "no turns typed after the finish end the replay before its bow" (turns: List<List<Order>>) {
+  var player = Player()
+  _ = player.press("\r{rehearsal_keys(0)}")
+  for orders in turns {
+    screen = player.press(orders.map(key_for).join(""))
+    has_bowed = screen.contains("The troupe takes a bow.")
+    expect player.press("\r").contains("Ribbon Lane: replay") != has_bowed
+    if has_bowed { return }
+  }
+}
