@@ -26,7 +26,7 @@ pub fn show(edit replay: Replay, title: Str) {
   play_view.legend([
     ("Space", if replay.is_playing { "pause" } else { "play" }),
     ("←→", "turn by turn"),
-    (if replay.is_playing { "q" } else { "Enter" }, "go on"),
+    (if replay.is_at_end() { "Enter" } else { "q" }, "go on"),
   ])
 }
 

@@ -92,10 +92,11 @@ test "a replay applauds each figure of every stand once" {
     == figures.map(figure => "{figure.formation.name} +{figure.points}").sorted()
 }
 
-test "the replay offers the keys that work, whether it's playing or paused" {
+test "the replay offers the keys that work, whether it's playing, paused or over" {
   var viewer = Viewer()
   expect viewer.press("").contains("Space pause  ←→ turn by turn  q go on")
-  expect viewer.press(" ").contains("Space play  ←→ turn by turn  Enter go on")
+  expect viewer.press(" ").contains("Space play  ←→ turn by turn  q go on")
+  expect viewer.press("\x1b[C".repeat(15)).contains("Space play  ←→ turn by turn  Enter go on")
 }
 
 test "an arrow pauses a replay that's playing" {

@@ -26,9 +26,9 @@ pub fn show(edit state: App) {
     :rehearsal(replay) => replay_view.show(edit replay, "rehearsal")
   }
 
-  // Enter waits for a replay to stop, so that one press too many at the finish doesn't skip it.
-  is_stopped = state.screen is :replay(replay) | :rehearsal(replay) and not replay.is_playing
-  if is_leaving() or (is_stopped and ui.is_pressed(:enter)) { state.leave() }
+  // Enter waits for a replay's last turn, so that a move too many at the finish doesn't skip it.
+  is_over = state.screen is :replay(replay) | :rehearsal(replay) and replay.is_at_end()
+  if is_leaving() or (is_over and ui.is_pressed(:enter)) { state.leave() }
 }
 
 fn is_leaving() -> Bool { ui.is_pressed(:escape) or ui.is_pressed(:char('q')) }

@@ -41,7 +41,7 @@ test "every route can be won from the keyboard, and the replay is what was playe
     expect player.press("\r" + rehearsal_keys(number)).contains("{route.name}: replay")
     expect player.state.screen is :replay(replay)
       and replay.parade == parade.Parade.rehearsed(route)
-    expect player.press(" \r").count("★★★") == number + 1
+    expect player.press("\x1b[C".repeat(route.rehearsal.size) + "\r").count("★★★") == number + 1
   }
 }
 
