@@ -28,3 +28,11 @@ test "the crowd sees each dancer's place, pose and height, and how low each bann
 test "a cheer brings confetti, and only a dancer whose arms are free waves back" {
   expect seen(1, true).contains(each("*", `\G/`, "─█─", "_B"))
 }
+
+test "a dancer who ducks isn't hidden by a short partner abreast" {
+  var walk = Parade(Route("Lane", "", "B...\nG...", []))
+  walk.play([:duck(:here), :arm])
+  var frame = Frame.new((44, height))
+  draw(edit frame, walk.route, walk.now(), 1, false)
+  expect frame.text().contains("B")
+}
