@@ -1,3 +1,4 @@
+import ./dancer { Performer, Pose }
 import ./parade { Parade }
 import ./route { Stand }
 
@@ -35,4 +36,27 @@ test "a dancer who ducks isn't hidden by a short partner abreast" {
   var frame = Frame.new((44, height))
   draw(edit frame, walk.route, walk.now(), 1, false)
   expect frame.text().contains("B")
+}
+
+test "nobody hides another's head, whatever their heights, poses and squares" {
+  street = Street.from_picture("..\n..\n..")
+  squares = List.filled_by(6, i => Square { x: i % 2, y: i / 2 })
+  far: Performer = each(:bea, :cal, :gus)
+  near: Performer = each(:ivy, :kit, :lou)
+  (far_pose, near_pose, is_cheering) = (each(Pose.all), each(Pose.all), each(false, true))
+  for at, near_square in squares {
+    for far_square in squares[..at] {
+      dancers = [
+        Dancer { who: far, square: far_square, pose: far_pose },
+        Dancer { who: near, square: near_square, pose: near_pose },
+      ]
+      var frame = Frame.new((20, height))
+      camera = camera_on(dancers, street, frame.columns)
+      for dancer in dancers {
+        draw_dancer(edit frame, dancer, camera.column(dancer.square), 1, is_cheering)
+      }
+
+      expect dancers.all(dancer => frame.text().contains("{dancer.who.initial}"))
+    }
+  }
 }
