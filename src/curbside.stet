@@ -82,10 +82,11 @@ fn draw_scenery(edit frame: Frame, street: Street, camera: Camera) {
   }
 }
 
-// Returns a dancer's rows, from the head down.
+// Returns a dancer's rows, from the head down. The head is in the middle column, which is the only
+// one that a neighbor abreast can't cover.
 fn sprite(dancer: Dancer, turn: Size, is_cheering: Bool) -> List<Text> {
   head = dancer.who.initial
-  if dancer.pose == :ducking { return [" _{head}", "/ \\", "\\ /"] }
+  if dancer.pose == :ducking { return [" {head}_", "/ \\", "\\ /"] }
 
   var rows: List<Text> = if dancer.pose == :steadying {
     [" {head}", "─█─"]

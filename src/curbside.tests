@@ -19,7 +19,7 @@ test "the crowd sees each dancer's place, pose and height, and how low each bann
     `                 ██             ██`,
     `               C ██             ▼▼`,
     `              ─█─▼▼              G`,
-    `               ║  _B            /█\`,
+    `               ║  B_            /█\`,
     `               ║ / \             ║`,
     `               ╨ \ /    ▓▓       ╨`,
     `▔▔▔▔▔▔▔▔▔▔▔▔▔▔▔▔▔▔▔▔▔▔▔▔▔▔▔═══ Judges ════▔▔`,
@@ -27,7 +27,7 @@ test "the crowd sees each dancer's place, pose and height, and how low each bann
 }
 
 test "a cheer brings confetti, and only a dancer whose arms are free waves back" {
-  expect seen(1, true).contains(each("*", `\G/`, "─█─", "_B"))
+  expect seen(1, true).contains(each("*", `\G/`, "─█─", "B_"))
 }
 
 test "a dancer who ducks isn't hidden by a short partner abreast" {
