@@ -1,6 +1,7 @@
 import ./board
 import ./carnival
 import ./parade { Parade }
+import ./route { Route }
 
 type Viewer { replay: Replay, session: ui.Session }
 
@@ -103,4 +104,24 @@ test "an arrow pauses a replay that's playing" {
   var viewer = Viewer()
   stepped = viewer.press(each("\x1b[C", "\x1b[D"))
   expect viewer.wait_a_beat() == stepped
+}
+
+// Returns the map's rows and the crowd's rows of a replay's screen, without their captions.
+fn pictures_on(screen: Str, route: Route) -> (Text, Text) {
+  rows = screen.lines()
+  map_height = board.height(route.street)
+  (rows[2..map_height].join("\n"), rows[map_height + 2..][..curbside.height - 1].join("\n"))
+}
+
+test "the crowd doesn't watch an empty street while two dancers go on ahead" {
+  // On Laundry Alley, Cal and Gus go on to the second stand while Bea and Ivy wait at the first.
+  turns = """
+    >^>> >>>^ +d+d ^>^> d+d+ >>>> >>>^ ..^> v>>v .<>. .v.. .>v. .>.. .>>. .>>. .+d. .+d. .+w.
+    ..>. .d+. .>>. .>^. .>>. .>>. .>>.
+    """
+  alley = Route { ..carnival.routes[2], rehearsal: Route("", "", "B..", [], turns).rehearsal }
+  var viewer = Viewer()
+  viewer.replay = Replay(Parade.rehearsed(alley))
+  (_, from_the_curb) = pictures_on(viewer.press("\x1b[C".repeat(25)), alley)
+  expect from_the_curb.contains(each("C", "G"))
 }
