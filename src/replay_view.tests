@@ -125,3 +125,20 @@ test "the crowd doesn't watch an empty street while two dancers go on ahead" {
   (_, from_the_curb) = pictures_on(viewer.press("\x1b[C".repeat(25)), alley)
   expect from_the_curb.contains(each("C", "G"))
 }
+
+type Column = Int where 1 <= it <= 28
+
+test "both pictures show whoever acts, wherever the others are" (columns: [Column; 3]) {
+  initials = ["B", "C", "G"]
+  lanes = List.filled_by(3, at => (".".repeat(columns[at]) + initials[at]).pad_end(30, '.'))
+  mall = Route("Mall", "", lanes.join("\n"), [])
+  actor = each(0..3)
+  var orders = mall.troupe.holding_orders(), walk = Parade(mall)
+  orders[actor] = each(:step(:ahead), :step(:back), :arm)
+  walk.play(orders)
+
+  var viewer = Viewer { replay: Replay(walk), session: ui.Session.new((80, 24)) }
+  (from_above, from_the_curb) = pictures_on(viewer.press("\x1b[C"), mall)
+  expect from_above.contains(initials[actor])
+  expect from_the_curb.contains(initials[actor])
+}
