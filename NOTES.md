@@ -34,6 +34,8 @@
 - It's possible to strand a dancer where no arm can reach. The game doesn't say so. Undo is the way out.
 - The parade ends as soon as the whole troupe is in the last two columns.
 - Enter leaves a replay only on its last turn. `q` and Esc leave it at any time.
+- If the troupe is too spread out to show, the replay follows the first dancer who moved or changed
+  pose on that turn.
 - Par is the length of the route's own solution, plus a quarter, rounded up.
 - Every route is open from the start, and keeps its unfinished parade and its best stars until the
   program ends.

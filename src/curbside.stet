@@ -12,6 +12,7 @@ pub const height = 9
 
 const road_row = height - 1
 const stagger = 2
+const sprite_width = 3
 
 // A dancer has a row of stilts for each meter, and two more for their head and arms.
 fn rows_for(meters: Height) -> Int { meters + 2 }
@@ -21,16 +22,25 @@ type Camera { pitch: Int, left: Int }
 
 fn Camera.column(self, square: Square) -> Int { square.x * @pitch + square.y * stagger - @left }
 
-fn camera_on(dancers: [Dancer], street: Street, columns: Size) -> Camera {
+// Looks at the middle of the troupe, or as near to it as keeps the dancer `focus` in sight.
+fn camera_on(dancers: [Dancer], focus: Size, street: Street, columns: Size) -> Camera {
   pitch = street.rows.size * stagger + 1
   middle = dancers.sum(dancer => dancer.square.x * pitch + pitch / 2) / dancers.size
-  Camera { pitch, left: middle - columns / 2 }
+  place = Camera { pitch, left: 0 }.column(dancers[focus].square)
+  Camera { pitch, left: min(max(middle - columns / 2, place + sprite_width - columns), place) }
 }
 
 // `turn` sets the dancers' stride, and where the confetti falls if the crowd is cheering.
-pub fn draw(edit frame: Frame, route: Route, scene: Scene, turn: Size, is_cheering: Bool) {
+pub fn draw(
+  edit frame: Frame,
+  route: Route,
+  scene: Scene,
+  turn: Size,
+  is_cheering: Bool,
+  focus: Size = 0,
+) {
   dancers = scene.troupe.dancers
-  camera = camera_on(dancers, route.street, frame.columns)
+  camera = camera_on(dancers, focus, route.street, frame.columns)
   if is_cheering { draw_confetti(edit frame, turn) }
   for column in 0..frame.columns {
     along = column + camera.left

@@ -51,7 +51,7 @@ test "nobody hides another's head, whatever their heights, poses and squares" {
         Dancer { who: near, square: near_square, pose: near_pose },
       ]
       var frame = Frame.new((20, height))
-      camera = camera_on(dancers, street, frame.columns)
+      camera = camera_on(dancers, 0, street, frame.columns)
       for dancer in dancers {
         draw_dancer(edit frame, dancer, camera.column(dancer.square), 1, is_cheering)
       }

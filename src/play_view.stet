@@ -35,7 +35,7 @@ pub fn show(edit game: Game) {
   route = game.parade.route
   scene = game.parade.now()
   scoreboard(route.name, route, scene, game.parade.turns())
-  street(route, scene, game.orders, game.selected)
+  street(route, scene, game.orders, game.selected, focus: game.selected)
   (message, style) = status(game)
   ui.label(message, style: style, align: :center)
   ui.row(height: :fixed(panel_height), () => {
@@ -93,10 +93,10 @@ pub fn scoreboard(title: Str, route: Route, scene: Scene, turns: Size) {
   })
 }
 
-pub fn street(route: Route, scene: Scene, orders: [Order], selected: Size?) {
+pub fn street(route: Route, scene: Scene, orders: [Order], selected: Size?, focus: Size) {
   ui.canvas(height: :fixed(board.height(route.street)), (edit frame) => {
     picture = board.draw(route, scene, orders, selected)
-    board.put_in_view(edit frame, picture, scene.troupe.dancers, selected else 0)
+    board.put_in_view(edit frame, picture, scene.troupe.dancers, focus)
   })
 }
 

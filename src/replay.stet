@@ -25,6 +25,22 @@ pub fn Replay.scene(self) -> read Scene {
   @parade.scenes[@turn]
 }
 
+// Returns the dancer to keep in sight, as a position in the troupe.
+pub fn Replay.focus(self) -> Size {
+  spec before = @parade.scenes[max(@turn - 1, 0)].troupe.dancers
+  spec after = @scene().troupe.dancers
+  claim result < after.size
+  claim if after != before { after[result] != before[result] }
+
+  if @turn == 0 { return 0 }
+  earlier = @parade.scenes[@turn - 1].troupe.dancers
+  for at, dancer in @scene().troupe.dancers {
+    if dancer != earlier[at] { return at }
+  }
+
+  0
+}
+
 pub fn Replay.is_at_end(self) -> Bool { @turn == @parade.turns() }
 
 // Shows the next turn, and stops at the last.

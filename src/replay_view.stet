@@ -18,10 +18,13 @@ pub fn show(edit replay: Replay, title: Str) {
   route = replay.parade.route
   scene = replay.scene()
   play_view.scoreboard("{route.name}: {title}", route, scene, replay.turn)
-  play_view.street(route, scene, scene.troupe.holding_orders(), none)
+  play_view.street(route, scene, scene.troupe.holding_orders(), none, replay.focus())
   ui.label(commentary(replay), style: Style { ..palette.gold, bold: true }, align: :center)
   is_cheering = applause(replay) is not none or replay.is_at_end()
-  ui.canvas((edit frame) => curbside.draw(edit frame, route, scene, replay.turn, is_cheering))
+  ui.canvas((edit frame) => {
+    curbside.draw(edit frame, route, scene, replay.turn, is_cheering, replay.focus())
+  })
+
   ui.label(wording.verdict(replay.parade), style: Style { bold: true }, align: :center)
   play_view.legend([
     ("Space", if replay.is_playing { "pause" } else { "play" }),
