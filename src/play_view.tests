@@ -230,3 +230,8 @@ test "the legend names the keys that the tests above press" {
     "Enter move  Tab next dancer  u undo  R restart  ? rules  q menu",
   ]
 }
+
+test "without color, the chosen dancer's banner can still be read" {
+  // Bea ducks under Bakers' Row's first banner. The screen's text has no colors.
+  expect screen_after("f\rd \r", 1).contains("Bea is under a 1m banner")
+}
