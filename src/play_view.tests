@@ -235,3 +235,15 @@ test "without color, the chosen dancer's banner can still be read" {
   // Bea ducks under Bakers' Row's first banner. The screen's text has no colors.
   expect screen_after("f\rd \r", 1).contains("Bea is under a 1m banner")
 }
+
+test "without color, every kind of ground looks different under the chosen dancer" {
+  // Gus fits under every banner but the lowest, and has Bea's arm when he ducks.
+  (entry, grounds) = each(("d", ".123"), (right, ".23"))
+  pending = each("", "x", " ", right, "d")
+  screens = grounds.char_list().map(ground => {
+    var game = Game(Route("Lane", "", "G{ground}....\nB#....", []))
+    press(edit game, " {entry}\rg{pending}g")
+  })
+
+  expect Set.of(screens).size == grounds.size
+}
