@@ -36,6 +36,7 @@
 - Enter leaves a replay only on its last turn. `q` and Esc leave it at any time.
 - If the troupe is too spread out to show, the replay follows the first dancer who moved or changed
   pose on that turn.
+- The troupe's panel names the banner that the chosen dancer is under.
 - Par is the length of the route's own solution, plus a quarter, rounded up.
 - Every route is open from the start, and keeps its unfinished parade and its best stars until the
   program ends.

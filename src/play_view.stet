@@ -139,9 +139,16 @@ fn status(game: Game) -> (Text, Style) {
   ("What should {game.dancers()[game.selected].who.title} do?", Style {})
 }
 
+// A dancer covers the height of their banner on the map, so it's given here.
+fn roster_title(game: Game) -> Text {
+  dancer = game.dancers()[game.selected]
+  :banner(clearance) = game.parade.route.street.ground_at(dancer.square) else return "Troupe"
+  "Troupe: {dancer.who.title} is under a {clearance}m banner"
+}
+
 fn roster(game: Game) {
   partners = pairing.pair_up(turn.landings(game.dancers(), game.orders))
-  ui.panel("Troupe", width: :fixed(39), () => {
+  ui.panel(roster_title(game), width: :fixed(39), () => {
     for at, dancer in game.dancers() {
       is_selected = at == game.selected
       var line = " {dancer.who.title} {dancer.who.height}m  {wording.order(game.orders[at])}"
