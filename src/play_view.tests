@@ -247,3 +247,7 @@ test "without color, every kind of ground looks different under the chosen dance
 
   expect Set.of(screens).size == grounds.size
 }
+
+test "Backspace undoes on a terminal that sends it as Ctrl-H" {
+  expect screen_after("f\r\x08") == screen_after("")
+}
