@@ -251,3 +251,16 @@ test "without color, every kind of ground looks different under the chosen dance
 test "Backspace undoes on a terminal that sends it as Ctrl-H" {
   expect screen_after("f\r\x08") == screen_after("")
 }
+
+test "each key does the same, whichever of its usual codes the terminal sends" {
+  (code, other) = each(
+    (up, "\x1bOA"),
+    (down, "\x1bOB"),
+    (right, "\x1bOC"),
+    (left, "\x1bOD"),
+    ("\r", "\x1bOM"),
+    ("\x7f", "\x08"),
+  )
+  expect screen_after("f{code}") != screen_after("f")
+  expect screen_after("f{other}") == screen_after("f{code}")
+}
