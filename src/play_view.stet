@@ -81,8 +81,13 @@ fn handle_keys(edit game: Game) {
   if ui.is_pressed(:tab) { game.select_next(1) }
   if ui.is_pressed(:tab, mods: :shift) { game.select_next(-1) }
   if ui.is_pressed(:enter) { game.go() }
-  if ui.is_pressed(:char('u')) or ui.is_pressed(:backspace) { game.undo() }
+  if ui.is_pressed(:char('u')) or is_backspace_pressed() { game.undo() }
   if ui.is_pressed(:char('R')) { game.restart() }
+}
+
+// Some terminals send Backspace as Ctrl-H.
+fn is_backspace_pressed() -> Bool {
+  ui.is_pressed(:backspace) or ui.is_pressed(:char('h'), mods: :ctrl)
 }
 
 pub fn scoreboard(title: Str, route: Route, scene: Scene, turns: Size) {
