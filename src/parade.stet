@@ -3,7 +3,7 @@ import ./dancer { Dancer }
 import ./judging { Award, has_every_award, has_scored, is_judged }
 import ./route { Route, on_offer }
 import ./turn {
-  Order, Troupe, all_obeyed, has_the_same_cast, keeps_the_rules, landings, nobody_jumps,
+  Order, Refusal, Troupe, all_obeyed, has_the_same_cast, keeps_the_rules, landings, nobody_jumps,
   nobody_swaps,
 }
 
@@ -46,6 +46,21 @@ pub spec fn allows(route: Route, scene: Scene, orders: [Order]) -> Bool {
   landed = landings(dancers, orders)
   keeps_the_rules(dancers, landed, route.street)
     and is_behind_the_ropes(route, scene.awards, landed)
+}
+
+// Says whether these orders really have this fault. A rope has to be a stand's own, as in `allows`.
+spec fn has_fault(route: Route, scene: Scene, orders: [Order], reason: Refusal) -> Bool {
+  dancers = scene.troupe.dancers
+  if orders.size != dancers.size { return false }
+  landed = landings(dancers, orders)
+  if reason is not :roped_off(_) {
+    return turn.is_true(reason, dancers, landed, route.street, route.street.length())
+  }
+
+  any at in 0..route.stands.size {
+    not has_scored(scene.awards, at)
+      and turn.is_true(reason, dancers, landed, route.street, route.stands[at].last_column)
+  }
 }
 
 // `after` is `before` with one more scene, in which everyone has done as they were told.
@@ -104,9 +119,10 @@ pub fn Scene.points(self, route: Route) -> Int {
   judging.points(route.stands, @awards)
 }
 
-// Returns the scene that these orders would lead to, or fails with a `turn.Refusal`.
+// Returns the scene that these orders would lead to, or fails with a `Refusal`.
 pub fn Parade.preview(self, orders: [Order]) -> Scene {
   claim succeeds == allows(@route, @now(), orders)
+  claim if fails Refusal(reason) { has_fault(@route, @now(), orders, reason) }
   claim if succeeds {
     all_obeyed(@now().troupe.dancers, orders, result.troupe.dancers)
       and follows(@route, @now(), result)

@@ -216,7 +216,7 @@ spec fn has_gone(from: Square, heading: Heading, to: Square) -> Bool {
 
 // What each refusal tells the player. The dancers that it names really did break that rule.
 
-spec fn is_true(
+pub spec fn is_true(
   reason: Refusal,
   before: [Dancer],
   after: [Dancer],
