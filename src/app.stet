@@ -17,6 +17,11 @@ pub data App {
 }
 
 pub fn App.new(routes: [Route]) -> App {
+  claim result.entries.size == routes.size and every at in 0..routes.size {
+    Entry { game, stars } = result.entries[at]
+    identical(game.parade.route, routes[at]) and game.parade.turns() == 0 and stars == 0
+  }
+
   App { entries: routes.map(route => Entry { game: Game(route) }) }
 }
 

@@ -70,6 +70,11 @@ pub fn Game.select_next(edit self, offset: Int) {
 // Does nothing if that performer isn't in this troupe.
 pub fn Game.select(edit self, who: Performer) {
   claim @orders == old @orders
+  claim if @dancers().any(dancer => dancer.who == who) {
+    @dancers()[@selected].who == who
+  } else {
+    @selected == old @selected
+  }
 
   if @dancers().find_where(dancer => dancer.who == who) is some(at) { @selected = at }
 }
