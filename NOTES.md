@@ -7,6 +7,12 @@
 - **Is any upright neighbor enough?** Here the partner has to spend the turn on a steadying arm, and
   stands still to give it. Otherwise that order would have no use.
 - **Is a mirror image the same formation, facing another way?** Here it is.
+- **Should a restart or an undo be reversible?** Here `R` drops the parade at once, and there's no
+  redo. `u` takes back the last turn even after an order, if that order changed nothing. `R` could ask
+  first.
+- **Should stars outlast the program?** Here nothing is saved. They could be kept in a file.
+- **What should a window under 80 by 24 do?** Here the game goes on, and cuts off part of the judges'
+  card, the roster or the keys. It could ask for a larger window.
 
 ## Rules that must always hold
 1. Two dancers never share a square, and never swap squares.
@@ -31,7 +37,7 @@
 - A stand judges after every turn, so the troupe can come back for a formation that it left out.
 - The card on show is that of the first stand that has points left and that someone hasn't passed.
   The screen says that the judging is over only when every formation has been shown.
-- It's possible to strand a dancer where no arm can reach. The game doesn't say so. Undo is the way out.
+- The game doesn't look for dead ends. None is known on the six routes, and undo would be the way out.
 - The parade ends as soon as the whole troupe is in the last two columns.
 - Enter leaves a replay only on its last turn. `q` and Esc leave it at any time.
 - If the troupe is too spread out to show, the replay follows the first dancer who moved or changed

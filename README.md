@@ -46,7 +46,8 @@ These hold on any route, and not just the six.
 - Every ducking dancer has a separate neighbor's arm, and a pairing is found whenever one exists.
 - A move plays the orders that were given, unless they change nothing, break one of those rules or pass
   a rope. Then nobody moves, and the orders stay. The preview allows what the rules allow.
-- The reason for which the troupe refuses a turn is true of the dancers that it names.
+- The reason that the preview gives for refusing a turn is true of the dancers that it names, and a rope
+  is blamed only if a stand still has one up.
 - A formation is recognized exactly when the troupe stands in it, at any place, turned or mirrored.
 - A formation is credited exactly when a turn ends with it shown in front of its stand. Nobody gets past
   a stand, and the parade can't end, until that stand has credited one.
@@ -58,7 +59,9 @@ These hold on any route, and not just the six.
   Giving an order or choosing a dancer never changes the parade.
 - A finished parade is handed to the replay as it was walked, and its route keeps the better of its old
   and new stars. The replay starts at the beginning, goes one turn at a time in either direction, can
-  start again from the end, and never changes the parade.
+  start again from the end, and never changes the parade. On each turn, it picks a dancer to follow who
+  moved or changed pose, if anyone did.
+- Every route starts with no stars.
 
 The proofs stop at the methods of `Game`, `Replay` and `App` that the keys call, and say nothing about
 what's drawn. They cover calls that return, so they don't rule out a panic.
@@ -68,7 +71,9 @@ what's drawn. They cover calls that return, so they don't rule out a panic.
   for the finish after a move.
 - **The screens.** The street is read back square by square on every turn of every solution, and so is
   every judges' card. Each arrow, link, refusal and verdict has an example, as do the roster, the menu and
-  the view from the curb. Nothing checks the colors, or the wording of the tips and the page of rules.
+  the view from the curb. Both of the replay's pictures show a dancer who acts, however far off the others
+  are, and the chosen dancer's banner can be read without color. Nothing checks the colors themselves, or
+  the wording of the tips and the page of rules.
 - **The six routes:** reading their pictures, and that they can be won. Each route's solution is typed in
   key by key, and has to earn three stars and be replayed as it was played.
 
