@@ -264,3 +264,8 @@ test "each key does the same, whichever of its usual codes the terminal sends" {
   expect screen_after("f{code}") != screen_after("f")
   expect screen_after("f{other}") == screen_after("f{code}")
 }
+
+test "undo after an order to stand takes back only that order, and choosing isn't an order" {
+  expect screen_after("f\r.u").contains(each("Turns 1,", "▶B4 Bea"))
+  expect screen_after(each("f\r.uu", "f\r\tu")).contains("Turns 0,")
+}
