@@ -62,3 +62,37 @@ test "the selection wraps round, and stays put for a dancer who isn't there" {
   game.select(:bea)
   expect game.selected == 0
 }
+
+// What a player can do on the way to a turn. `carry_on` is the order that changes nothing.
+type Preparation = give(Order) | give_everyone(Order) | carry_on | next | choose(Performer) | go
+
+test "undo takes back a turn only if no order has been given since" (steps: List<Preparation>) {
+  var start = with_bea_under_it()
+  if each(false, true) {
+    for order in [Order.step(:ahead), :step(:here)] { start.give(order) }
+    start.go()
+  }
+
+  var game = copy start, has_ordered = false
+  for step in steps {
+    match step {
+      :give(order) => game.give(order)
+      :give_everyone(order) => game.give_everyone(order)
+      :carry_on => game.give(start.orders[game.selected])
+      :next => game.select_next(1)
+      :choose(who) => game.select(who)
+      :go => game.go()
+    }
+
+    if step is :give(_) | :give_everyone(_) | :carry_on { has_ordered = true }
+    if game.parade.turns() > start.parade.turns() { (start, has_ordered) = (game, false) }
+
+    var undone = copy game
+    undone.undo()
+    if has_ordered {
+      expect undone == start
+    } else {
+      expect undone.parade.turns() == start.parade.turns() - 1
+    }
+  }
+}
