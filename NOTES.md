@@ -8,8 +8,7 @@
   stands still to give it. Otherwise that order would have no use.
 - **Is a mirror image the same formation, facing another way?** Here it is.
 - **Should a restart or an undo be reversible?** Here `R` drops the parade at once, and there's no
-  redo. `u` takes back the last turn even after an order, if that order changed nothing. `R` could ask
-  first.
+  redo. `R` could ask first.
 - **Should stars outlast the program?** Here nothing is saved. They could be kept in a file.
 - **What should a window under 80 by 24 do?** Here the game goes on, and cuts off part of the judges'
   card, the roster or the keys. It could ask for a larger window.
@@ -30,6 +29,8 @@
 ## Other rules
 - A refused turn moves nobody and isn't counted. The orders stay, to be mended.
 - A turn in which nobody has a new order isn't played.
+- Once any order has been given toward a turn, even one that changes nothing, undo takes back only the
+  orders. Choosing a dancer isn't an order.
 - A dancer with no new order carries on as they are: standing, ducking or giving an arm.
 - A dancer may step onto a square that another is leaving, and four may turn in a ring.
 - A duck can be made in the open too, and still needs an arm.

@@ -8,6 +8,8 @@ pub type Game {
   pub readonly parade: Parade,
   pub readonly orders: List<Order>,
   pub readonly selected: Size = 0,
+  // An order has been given toward the next turn, even if it changes nothing.
+  pub readonly has_given_orders: Bool = false,
   // The player has just tried to move with orders that were refused, or with none.
   pub readonly has_stumbled: Bool = false,
 }
@@ -24,7 +26,7 @@ spec fn is_idle(game: Game) -> Bool {
 
 // Nothing has been done toward the next turn.
 pub spec fn is_fresh(game: Game) -> Bool {
-  is_idle(game) and game.selected == 0 and not game.has_stumbled
+  is_idle(game) and game.selected == 0 and not game.has_given_orders and not game.has_stumbled
 }
 
 pub fn Game.new(take route: Route) -> Game {
@@ -46,30 +48,33 @@ pub fn Game.has_new_orders(self) -> Bool {
 // Gives the selected dancer an order, and goes on to the next dancer.
 pub fn Game.give(edit self, order: Order) {
   claim @orders == (old @orders).with_item_at(old @selected, order)
-  claim @selected == (old @selected + 1) % @orders.size and not @has_stumbled
+  claim @selected == (old @selected + 1) % @orders.size
+  claim @has_given_orders and not @has_stumbled
 
   @orders[@selected] = order
+  @has_given_orders = true
   @has_stumbled = false
   @select_next(1)
 }
 
 pub fn Game.give_everyone(edit self, order: Order) {
   claim every given in @orders { given == order }
-  claim @selected == old @selected and not @has_stumbled
+  claim @selected == old @selected and @has_given_orders and not @has_stumbled
 
   @orders = List.filled(@orders.size, order)
+  @has_given_orders = true
   @has_stumbled = false
 }
 
 pub fn Game.select_next(edit self, offset: Int) {
-  claim @orders == old @orders
+  claim identical(self, Game { ..old self, selected: @selected })
 
   @selected = (@selected + offset).floor_mod(@orders.size)
 }
 
 // Does nothing if that performer isn't in this troupe.
 pub fn Game.select(edit self, who: Performer) {
-  claim @orders == old @orders
+  claim identical(self, Game { ..old self, selected: @selected })
   claim if @dancers().any(dancer => dancer.who == who) {
     @dancers()[@selected].who == who
   } else {
@@ -86,10 +91,7 @@ pub fn Game.go(edit self) {
   claim if not is_idle(before) and allows(@parade.route, before.parade.now(), before.orders) {
     has_played(before.parade, before.orders, @parade) and is_fresh(self)
   } else {
-    identical(@parade, before.parade)
-      and @orders == before.orders
-      and @selected == before.selected
-      and @has_stumbled
+    identical(self, Game { ..before, has_stumbled: true })
   }
 
   @has_stumbled = true
@@ -100,15 +102,15 @@ pub fn Game.go(edit self) {
 
 // Takes back the orders that have been given, or the last turn if there are none.
 pub fn Game.undo(edit self) {
-  claim if is_idle(old self) {
-    has_undone(old @parade, @parade)
-  } else {
+  claim if old @has_given_orders {
     identical(@parade, old @parade)
+  } else {
+    has_undone(old @parade, @parade)
   }
 
   claim is_fresh(self)
 
-  if not @has_new_orders() { @parade.undo() }
+  if not @has_given_orders { @parade.undo() }
   @begin_turn()
 }
 
@@ -121,5 +123,6 @@ pub fn Game.restart(edit self) {
 fn Game.begin_turn(edit self) {
   @orders = @parade.now().troupe.holding_orders()
   @selected = 0
+  @has_given_orders = false
   @has_stumbled = false
 }
