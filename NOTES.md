@@ -1,17 +1,7 @@
 # Notes
 
 ## Open questions about the spec
-- **Does "alongside" include diagonals?** Here it does. An arm reaches the eight squares around it,
-  and has to reach the square where the ducking dancer *lands*. Without diagonals, nobody could be
-  first under a banner that's too low for the whole troupe.
-- **Is any upright neighbor enough?** Here the partner has to spend the turn on a steadying arm, and
-  stands still to give it. Otherwise that order would have no use.
-- **Is a mirror image the same formation, facing another way?** Here it is.
-- **Should a restart or an undo be reversible?** Here `R` drops the parade at once, and there's no
-  redo. `R` could ask first.
-- **Should stars outlast the program?** Here nothing is saved. They could be kept in a file.
-- **What should a window under 80 by 24 do?** Here the game goes on, and cuts off part of the judges'
-  card, the roster or the keys. It could ask for a larger window.
+None.
 
 ## Rules that must always hold
 1. Two dancers never share a square, and never swap squares.
@@ -24,13 +14,25 @@
    taken for it.
 6. Nobody gets past a judging stand until the troupe has shown it a formation, and a formation is
    paid for once at each stand.
-7. The replay is the parade that was walked, and every route can be finished with full marks.
+7. The replay is the parade as it stood at the finish, with no turn that was taken back and not
+   redone.
+8. Every route can be finished with full marks.
+9. Taking back any number of turns, by undo or restart, and redoing as many gives exactly the parade
+   that there was: places, poses, points, ropes and turns.
+10. No turn that was played is lost until the player plays another in place of it or of an earlier
+    one, finishes the parade or quits.
 
 ## Other rules
+- An arm reaches the eight squares around it, and has to reach the square where the duck ends.
 - A refused turn moves nobody and isn't counted. The orders stay, to be mended.
-- A turn in which nobody has a new order isn't played.
+- A turn that would change nothing isn't played.
 - Once any order has been given toward a turn, even one that changes nothing, undo takes back only the
   orders. Choosing a dancer isn't an order.
+- A redo drops any orders being given. With nothing to redo, it changes nothing, and the orders stay.
+- A restart keeps the turns that were already waiting to be redone, after those that it takes back.
+- Playing a turn forgets the waiting ones, even if it's the same as the first of them. Orders, a refused
+  move and a visit to the menu or another route keep them.
+- A finished parade leaves its route at the start, with nothing to redo.
 - A dancer with no new order carries on as they are: standing, ducking or giving an arm.
 - A dancer may step onto a square that another is leaving, and four may turn in a ring.
 - A duck can be made in the open too, and still needs an arm.
@@ -44,7 +46,12 @@
 - If the troupe is too spread out to show, the replay follows the first dancer who moved or changed
   pose on that turn.
 - The troupe's panel names the banner that the chosen dancer is under.
+- From the curb, banners are drawn more lightly than dancers, and each one's lower edge shows its height.
+- In a window under 80 columns or 23 rows, every screen gives way to a request for 80 by 24. No key but
+  Ctrl-C does anything, a replay waits, and all is as it was when there's room again.
+- At 80 by 23, the playing screen has the whole card, troupe and keys. A street that's five squares wide
+  then leaves no row for the tip, or for the road under the dancers' feet in the replay.
 - Par is the length of the route's own solution, plus a quarter, rounded up.
-- Every route is open from the start, and keeps its unfinished parade and its best stars until the
-  program ends.
+- Every route is open from the start, and keeps its unfinished parade, its waiting turns and its best
+  stars until the program ends. Nothing is saved.
 - The exit code is 0 after `q`, 130 after Ctrl-C, and 1 if there's no terminal.
