@@ -57,6 +57,7 @@ pub fn App.replay_if_finished(edit self) {
       and stars == max(before.stars, walked.stars())
       and identical(game.parade.route, walked.route)
       and game.parade.turns() == 0
+      and game.parade.turns_waiting() == 0
       and is_fresh(game)
   } else {
     identical(self, old self)
@@ -66,7 +67,7 @@ pub fn App.replay_if_finished(edit self) {
   if not entry.game.parade.is_finished() { return }
   entry.stars = max(entry.stars, entry.game.parade.stars())
   @screen = :replay(Replay(entry.game.parade))
-  entry.game.restart()
+  entry.game = Game(entry.game.parade.route)
 }
 
 // Goes back to the menu. After the player's own replay, that offers the next route.

@@ -39,7 +39,7 @@ test "the rope is gone once the stand has seen a formation" {
 test "the selected dancer is always in sight, however narrow the window" {
   walk = Parade.rehearsed(carnival.routes[5])
   columns = each(20, 80)
-  for scene in walk.scenes {
+  for scene in walk.scenes() {
     dancers = scene.troupe.dancers
     for at, dancer in dancers {
       var window = Frame.new((columns, 11))
@@ -126,7 +126,7 @@ fn label_of(street: Street, dancers: [Dancer], square: Square) -> Text {
 test "every square and rope is shown as it is, on every turn of every rehearsal" {
   walk = Parade.rehearsed(carnival.routes[each(0..carnival.routes.size)])
   course = walk.route
-  for scene in walk.scenes {
+  for scene in walk.scenes() {
     text = draw(course, scene, scene.troupe.holding_orders(), none).text().replace("∘", "·")
     lines = text.lines()
     for y, row in course.street.rows {
@@ -158,7 +158,7 @@ test "the curbs and the ground mark just the columns of the stands and the finis
 
 test "a window of 80 columns shows the whole troupe, on every turn of the longest route" {
   walk = Parade.rehearsed(carnival.routes[5])
-  for scene in walk.scenes {
+  for scene in walk.scenes() {
     var window = Frame.new((80, 11))
     picture = draw(walk.route, scene, scene.troupe.holding_orders(), none)
     put_in_view(edit window, picture, scene.troupe.dancers, 0)
@@ -168,7 +168,7 @@ test "a window of 80 columns shows the whole troupe, on every turn of the longes
 
 test "a window of 80 columns shows the next rope well before the troupe reaches it" {
   walk = Parade.rehearsed(carnival.routes[5])
-  for scene in walk.scenes {
+  for scene in walk.scenes() {
     var window = Frame.new((80, 11))
     picture = draw(walk.route, scene, scene.troupe.holding_orders(), none)
     put_in_view(edit window, picture, scene.troupe.dancers, 0)

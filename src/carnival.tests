@@ -5,7 +5,7 @@ test "every route's rehearsal finishes on its last turn, with full marks" {
   var rehearsed = Parade.rehearsed(routes[each(0..routes.size)])
   expect rehearsed.now().points(rehearsed.route) == rehearsed.route.full_marks()
   expect rehearsed.stars() == 3
-  expect rehearsed.scenes.any(scene => scene.troupe.partners.any(partner => partner is not none))
+  expect rehearsed.scenes().any(scene => scene.troupe.partners.any(partner => partner is not none))
 
   rehearsed.undo()
   expect not rehearsed.is_finished() and rehearsed.stars() == 0

@@ -16,7 +16,9 @@ pub type Game {
   claim @orders.size == @parade.now().troupe.dancers.size
   claim @selected < @orders.size
   claim every pub method { identical(@parade.route, (old @parade).route) }
-  claim every pub method except [go, undo, restart] { identical(@parade, old @parade) }
+  // Only playing a turn can lose one.
+  claim every pub method except [go] { identical(@parade.history, (old @parade).history) }
+  claim every pub method except [go, undo, redo, restart] { identical(@parade, old @parade) }
 
 // The orders would leave everyone just as they are.
 spec fn is_idle(game: Game) -> Bool {
@@ -31,7 +33,7 @@ pub spec fn is_fresh(game: Game) -> Bool {
 
 pub fn Game.new(take route: Route) -> Game {
   claim identical(result.parade.route, old route) and result.parade.turns() == 0
-  claim is_fresh(result)
+  claim result.parade.turns_waiting() == 0 and is_fresh(result)
 
   orders = route.troupe.holding_orders()
   Game { parade: Parade(route), orders }
@@ -114,10 +116,25 @@ pub fn Game.undo(edit self) {
   @begin_turn()
 }
 
+// Redoes the earliest turn that's waiting, in place of any orders. If none is, the orders stay.
+pub fn Game.redo(edit self) {
+  claim if (old @parade).turns_waiting() > 0 {
+    @parade.turns() == (old @parade).turns() + 1 and is_fresh(self)
+  } else {
+    identical(self, old self)
+  }
+
+  if @parade.turns_waiting() == 0 { return }
+  @parade.redo()
+  @begin_turn()
+}
+
+// Takes back the orders and every turn.
 pub fn Game.restart(edit self) {
   claim @parade.turns() == 0 and is_fresh(self)
 
-  self = Game(@parade.route)
+  @parade.restart()
+  @begin_turn()
 }
 
 fn Game.begin_turn(edit self) {

@@ -9,6 +9,13 @@ fn with_bea_under_it() -> Game {
   game
 }
 
+// Compares everything but the turns that are waiting.
+fn stands_as(game: Game, other: Game) -> Bool {
+  game.parade.route == other.parade.route
+    and game.parade.scenes() == other.parade.scenes()
+    and Game { ..game, parade: other.parade } == other
+}
+
 test "each order goes on to the next dancer, and nobody moves until the turn is played" {
   var game = at_a_banner()
   game.give(:duck(:ahead))
@@ -45,13 +52,28 @@ test "undo takes back the orders first, and then the turn" {
   game.undo()
   expect game == with_bea_under_it()
   game.undo()
-  expect game == at_a_banner()
+  expect stands_as(game, at_a_banner()) and game.parade.turns_waiting() == 1
 }
 
 test "a restart goes back to the beginning" {
   var game = with_bea_under_it()
   game.restart()
-  expect game == at_a_banner()
+  expect stands_as(game, at_a_banner()) and game.parade.turns_waiting() == 1
+}
+
+test "a redo drops the orders, unless there's nothing to redo" {
+  var game = with_bea_under_it()
+  game.undo()
+  game.give(:step(:ahead))
+  game.go()  // Bea is too tall.
+  game.redo()
+  expect game == with_bea_under_it()
+
+  game.give(:step(:here))
+  game.go()  // She still is.
+  before = copy game
+  game.redo()
+  expect game == before and game.has_stumbled
 }
 
 test "the selection wraps round, and stays put for a dancer who isn't there" {
@@ -94,5 +116,44 @@ test "undo takes back a turn only if no order has been given since" (steps: List
     } else {
       expect undone.parade.turns() == start.parade.turns() - 1
     }
+  }
+}
+
+type Action = play(Order, Order) | undo | redo | restart
+
+test "a game agrees with plain lists of the turns played and waiting" (actions: List<Action>) {
+  var game = at_a_banner(), played = List<List<Order>>(), waiting = List<List<Order>>()
+  opening: List<Action> = [:play(:duck(:ahead), :arm), :play(:step(:ahead), :step(:up))]
+  for action in opening + actions {
+    match action {
+      :play(for_bea, for_cal) => {
+        game.give(for_bea)
+        game.give(for_cal)
+        game.go()
+        if game.has_stumbled {
+          game.undo()  // This takes back only the orders.
+        } else {
+          played.push([for_bea, for_cal])
+          waiting.clear()
+        }
+      }
+      :undo => {
+        game.undo()
+        if played.pop() is some(orders) { waiting.insert(0, orders) }
+      }
+      :redo => {
+        game.redo()
+        if not waiting.is_empty() { played.push(waiting.remove(0)) }
+      }
+      :restart => {
+        game.restart()
+        waiting = played + waiting
+        played.clear()
+      }
+    }
+
+    walked_afresh = Parade.rehearsed(Route { ..game.parade.route, rehearsal: played })
+    expect game.parade.scenes() == walked_afresh.scenes()
+    expect game.parade.turns_waiting() == waiting.size
   }
 }

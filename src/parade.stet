@@ -1,4 +1,4 @@
-// A walk down one route, with every turn kept so that it can be undone or replayed.
+// A walk down one route, with every turn kept so that it can be undone, redone or replayed.
 import ./dancer { Dancer }
 import ./judging { Award, has_every_award, has_scored, is_judged }
 import ./route { Route, on_offer }
@@ -10,18 +10,25 @@ import ./turn {
 // How things stand between two turns.
 pub data Scene { troupe: Troupe, awards: Set<Award> }
 
-// The scenes are shared, since the screen copies the whole game at every key.
-pub type Parade { pub readonly route: Route, pub readonly scenes: List<Frozen<Scene>> }
-  claim @scenes.size > 0
-  claim @scenes[0].troupe == @route.troupe and @scenes[0].awards.is_empty()
-  claim every i in 1..@scenes.size { follows(@route, @scenes[i - 1], @scenes[i]) }
-  claim every scene in @scenes {
+pub type Parade {
+  pub readonly route: Route,
+  // The start, and the scene after each turn, including the turns that have been taken back.
+  // They're shared, since the screen copies the whole game at every key.
+  pub readonly history: List<Frozen<Scene>>,
+  // The troupe's place in the history. The turns after it are waiting to be redone.
+  position: Size = 0,
+}
+  claim @position < @history.size
+  claim @history[0].troupe == @route.troupe and @history[0].awards.is_empty()
+  claim every i in 1..@history.size { follows(@route, @history[i - 1], @history[i]) }
+  claim every scene in @history {
     is_behind_the_ropes(@route, scene.awards, scene.troupe.dancers)
   }
-  claim every scene in @scenes {
+  claim every scene in @history {
     has_the_same_cast(@route.troupe.dancers, scene.troupe.dancers)
   }
   claim every method { identical(@route, old @route) }
+  claim every method except [play] { identical(@history, old @history) }
 
 spec fn follows(route: Route, before: Scene, after: Scene) -> Bool {
   nobody_jumps(before.troupe.dancers, after.troupe.dancers)
@@ -63,23 +70,25 @@ spec fn has_fault(route: Route, scene: Scene, orders: [Order], reason: Refusal) 
   }
 }
 
-// `after` is `before` with one more scene, in which everyone has done as they were told.
+// `after` is `before` with one more scene, in which everyone has done as they were told, and with
+// nothing to redo.
 pub spec fn has_played(before: Parade, orders: [Order], after: Parade) -> Bool {
-  identical(after.scenes[..after.scenes.size - 1], before.scenes)
+  identical(after.scenes()[..after.turns()], before.scenes())
+    and after.turns_waiting() == 0
     and all_obeyed(before.now().troupe.dancers, orders, after.now().troupe.dancers)
 }
 
-// `after` is `before` without its last turn, if it had one.
+// `after` is `before` with its last turn taken back, if it had one.
 pub spec fn has_undone(before: Parade, after: Parade) -> Bool {
-  identical(after.scenes, before.scenes[..max(before.scenes.size - 1, 1)])
+  identical(after.history, before.history) and after.turns() == max(before.turns() - 1, 0)
 }
 
 pub fn Parade.new(take route: Route) -> Parade {
-  claim result.scenes.size == 1 and result.scenes[0].awards.is_empty()
+  claim result.history.size == 1 and result.history[0].awards.is_empty()
   claim identical(result.route, old route)
 
   start = Scene { troupe: route.troupe, awards: Set() }
-  Parade { route, scenes: [Frozen.of(start)] }
+  Parade { route, history: [Frozen.of(start)] }
 }
 
 // Returns the finished parade that the route's rehearsal describes.
@@ -94,16 +103,25 @@ pub fn Parade.rehearsed(route: Route) -> Parade {
   parade
 }
 
-pub fn Parade.now(self) -> read Scene {
-  claim @scenes.last() is some(last) and identical(result, last)
+// Returns the parade as it stands, without the turns that are waiting.
+pub fn Parade.scenes(self) -> [Frozen<Scene>] { @history[..@position + 1] }
 
-  @scenes[@scenes.size - 1]
+pub fn Parade.now(self) -> read Scene {
+  claim @scenes().last() is some(last) and identical(result, last)
+
+  @history[@position]
 }
 
 pub fn Parade.turns(self) -> Size {
-  claim result == @scenes[1..].size
+  claim result == @scenes()[1..].size
 
-  @scenes.size - 1
+  @position
+}
+
+pub fn Parade.turns_waiting(self) -> Size {
+  claim @scenes().size + result == @history.size
+
+  @history.size - 1 - @position
 }
 
 pub fn Scene.rope(self, route: Route) -> Size {
@@ -145,14 +163,31 @@ pub fn Parade.play(edit self, orders: [Order]) {
   claim if succeeds { has_played(old self, orders, self) } else { identical(self, old self) }
 
   scene = @preview(orders)
-  @scenes.push(Frozen.of(scene))
+  @history.truncate(@position + 1)
+  @history.push(Frozen.of(scene))
+  @position += 1
 }
 
 // Takes back the last turn, if there is one.
 pub fn Parade.undo(edit self) {
   claim has_undone(old self, self)
 
-  if @turns() > 0 { _ = @scenes.pop() }
+  if @position > 0 { @position -= 1 }
+}
+
+// Takes back every turn.
+pub fn Parade.restart(edit self) {
+  claim @turns() == 0
+
+  @position = 0
+}
+
+// Redoes the earliest turn that's waiting.
+pub fn Parade.redo(edit self) {
+  require @turns_waiting() > 0
+  claim @turns() == old @turns() + 1
+
+  @position += 1
 }
 
 pub fn Parade.is_finished(self) -> Bool {

@@ -40,7 +40,17 @@ test "undoing a turn takes back its points and puts the rope up again" {
   parade.play([ahead, wait])
   expect parade.now().rope(parade.route) == 6
   parade.undo()
-  expect parade == past_the_banner() and parade.now().rope(parade.route) == 3
+  expect parade.scenes() == past_the_banner().scenes() and parade.now().rope(parade.route) == 3
+}
+
+test "redoing a turn gives back its points and lowers the rope again" {
+  var parade = past_the_banner()
+  parade.play([ahead, wait])
+  before = copy parade
+  parade.undo()
+  parade.redo()
+  expect parade == before
+  expect parade.now().points(parade.route) == 10 and parade.now().rope(parade.route) == 6
 }
 
 test "there's nothing to undo at the start" {

@@ -136,7 +136,7 @@ fn status(game: Game) -> (Text, Style) {
     return ("No move: give someone a new order first.", palette.bad)
   }
 
-  if walk.scenes is [.., before, after]
+  if walk.scenes() is [.., before, after]
       and wording.new_awards(walk.route, before, after) is some(awards) {
     return ("The judges applaud! {awards}", Style { ..palette.gold, bold: true })
   }

@@ -6,7 +6,7 @@ pub type Replay {
   pub readonly turn: Size = 0,
   pub readonly is_playing: Bool = true,
 }
-  claim @turn < @parade.scenes.size
+  claim @turn < @parade.scenes().size
   claim every method { identical(@parade, old @parade) }
 
 pub fn Replay.new(take parade: Parade) -> Replay {
@@ -20,20 +20,20 @@ pub spec fn has_just_begun(replay: Replay, parade: Parade) -> Bool {
 }
 
 pub fn Replay.scene(self) -> read Scene {
-  claim identical(result, @parade.scenes[@turn])
+  claim identical(result, @parade.scenes()[@turn])
 
-  @parade.scenes[@turn]
+  @parade.scenes()[@turn]
 }
 
 // Returns the dancer to keep in sight, as a position in the troupe.
 pub fn Replay.focus(self) -> Size {
-  spec before = @parade.scenes[max(@turn - 1, 0)].troupe.dancers
+  spec before = @parade.scenes()[max(@turn - 1, 0)].troupe.dancers
   spec after = @scene().troupe.dancers
   claim result < after.size
   claim if after != before { after[result] != before[result] }
 
   if @turn == 0 { return 0 }
-  earlier = @parade.scenes[@turn - 1].troupe.dancers
+  earlier = @parade.scenes()[@turn - 1].troupe.dancers
   for at, dancer in @scene().troupe.dancers {
     if dancer != earlier[at] { return at }
   }
@@ -45,7 +45,7 @@ pub fn Replay.is_at_end(self) -> Bool { @turn == @parade.turns() }
 
 // Shows the next turn, and stops at the last.
 pub fn Replay.tick(edit self) {
-  claim @turn == min(old @turn + 1, @parade.scenes.size - 1)
+  claim @turn == min(old @turn + 1, @parade.scenes().size - 1)
   claim @is_playing == (old @is_playing and @turn < @parade.turns())
 
   if not @is_at_end() { @turn += 1 }

@@ -36,7 +36,7 @@ pub fn show(edit replay: Replay, title: Str) {
 // Names the figures that were earned on the turn that's showing.
 fn applause(replay: Replay) -> Text? {
   if replay.turn == 0 { return none }
-  wording.new_awards(replay.parade.route, replay.parade.scenes[replay.turn - 1], replay.scene())
+  wording.new_awards(replay.parade.route, replay.parade.scenes()[replay.turn - 1], replay.scene())
 }
 
 fn commentary(replay: Replay) -> Text {

@@ -32,7 +32,7 @@ test "the replay shows every turn in order, with its applause, and stops at the 
   for number in 1..=15 {
     screen = viewer.wait_a_beat()
     expect screen.contains("Turns {number},")
-    expect viewer.replay.scene().troupe == viewer.replay.parade.scenes[number].troupe
+    expect viewer.replay.scene().troupe == viewer.replay.parade.scenes()[number].troupe
     if screen.contains("applaud") { applauded.push(number) }
   }
 
@@ -64,7 +64,7 @@ test "every turn of every rehearsal fits in 80 by 24, with the crowd's view belo
 test "the replay draws the turn that it's on, from above and from the curb, with its points" {
   var viewer = Viewer()
   walk = Parade.rehearsed(carnival.routes[0])
-  for number, scene in walk.scenes {
+  for number, scene in walk.scenes() {
     screen = viewer.press(if number == 0 { "" } else { "\x1b[C" })
     points = if number < 5 { 0 } else if number == 5 { 20 } else { 30 }
     expect screen.contains("Points {points} of 30")
