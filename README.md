@@ -30,7 +30,9 @@ Give each dancer an order, and press Enter to move them all together.
 | `f` | Tell everyone to step ahead |
 | Tab, Shift-Tab, or an initial | Choose a dancer. An order goes on to the next by itself |
 | Enter | Move |
-| `u` or Backspace, `R` | Take back the orders or else the last turn, or start the route again |
+| `u` or Backspace | Take back the orders, or the last turn if none has been given |
+| `R` | Take back every turn |
+| `r` | Redo a turn that was taken back. Such turns wait until you play another, and the top row counts them |
 | `?` | Show the rules |
 | `q` or Esc | Go back to the menu, where `q` quits and `v` shows a route's solution |
 

@@ -23,7 +23,7 @@ const rules: List<(Text, Text)> = [
   ),
   (
     "Stars",
-    "Bring everyone to the end for one star. Show every formation for two, and do that within par for three. You can undo (u) as far back as you like.",
+    "Bring everyone to the end for one star. Show every formation for two, and do that within par for three. You can undo (u) as far back as you like. Restart (R) takes back every turn. Redo (r) brings them back one at a time, until you play another.",
   ),
 ]
 

@@ -34,7 +34,7 @@ pub fn show(edit game: Game) {
   handle_keys(edit game)
   route = game.parade.route
   scene = game.parade.now()
-  scoreboard(route.name, route, scene, game.parade.turns())
+  scoreboard(heading(game), route, scene, game.parade.turns())
   street(route, scene, game.orders, game.selected, focus: game.selected)
   (message, style) = status(game)
   ui.label(message, style: style, align: :center)
@@ -60,6 +60,7 @@ pub fn show(edit game: Game) {
     ("Enter", "move"),
     ("Tab", "next dancer"),
     ("u", "undo"),
+    ("r", "redo"),
     ("R", "restart"),
     ("?", "rules"),
     ("q", "menu"),
@@ -82,12 +83,19 @@ fn handle_keys(edit game: Game) {
   if ui.is_pressed(:tab, mods: :shift) { game.select_next(-1) }
   if ui.is_pressed(:enter) { game.go() }
   if ui.is_pressed(:char('u')) or is_backspace_pressed() { game.undo() }
+  if ui.is_pressed(:char('r')) { game.redo() }
   if ui.is_pressed(:char('R')) { game.restart() }
 }
 
 // Some terminals send Backspace as Ctrl-H.
 fn is_backspace_pressed() -> Bool {
   ui.is_pressed(:backspace) or ui.is_pressed(:char('h'), mods: :ctrl)
+}
+
+fn heading(game: Game) -> Text {
+  name = game.parade.route.name
+  waiting = game.parade.turns_waiting()
+  if waiting == 0 { name } else { "{name}: {waiting.with_noun("turn", "turns")} to redo" }
 }
 
 pub fn scoreboard(title: Str, route: Route, scene: Scene, turns: Size) {

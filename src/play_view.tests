@@ -51,7 +51,15 @@ test "Tab, Shift-Tab and an initial choose a dancer" {
   expect screen_after(each("\x1b[Z", "g", "G"), 1).contains("▶G2 Gus")
 }
 
-test "R starts again" { expect screen_after("f\rd \rR") == screen_after("") }
+// Writes a count of waiting turns into the top row of a screen of Ribbon Lane.
+fn with_waiting(screen: Str, count: Str) -> Text {
+  title = "Ribbon Lane: {count} to redo"
+  screen.replace("Ribbon Lane".pad_end(title.size), title)
+}
+
+test "R starts again" {
+  expect screen_after("f\rd \rR") == with_waiting(screen_after(""), "2 turns")
+}
 
 test "every route's screen fits in 80 by 24" {
   expect not screen_after("", each(0..carnival.routes.size)).contains("…")
@@ -221,13 +229,13 @@ test "a warning says No move only after Enter" {
 test "u and Backspace take back the orders, and then one turn" {
   key = each("u", "\x7f")
   expect screen_after("f\rd \rf{key}") == screen_after("f\rd \r")
-  expect screen_after("f\rd \rf{key}{key}") == screen_after("f\r")
+  expect screen_after("f\rd \rf{key}{key}") == with_waiting(screen_after("f\r"), "1 turn")
 }
 
 test "the legend names the keys that the tests above press" {
   expect screen_after("").lines()[22..].map(line => line.trim()) == [
     "←↑↓→ step  . stand  wasd duck  x duck here  Space arm  f all ahead",
-    "Enter move  Tab next dancer  u undo  R restart  ? rules  q menu",
+    "Enter move  Tab next dancer  u undo  r redo  R restart  ? rules  q menu",
   ]
 }
 
@@ -249,7 +257,7 @@ test "without color, every kind of ground looks different under the chosen dance
 }
 
 test "Backspace undoes on a terminal that sends it as Ctrl-H" {
-  expect screen_after("f\r\x08") == screen_after("")
+  expect screen_after("f\r\x08") == with_waiting(screen_after(""), "1 turn")
 }
 
 test "each key does the same, whichever of its usual codes the terminal sends" {
@@ -268,4 +276,44 @@ test "each key does the same, whichever of its usual codes the terminal sends" {
 test "undo after an order to stand takes back only that order, and choosing isn't an order" {
   expect screen_after("f\r.u").contains(each("Turns 1,", "▶B4 Bea"))
   expect screen_after(each("f\r.uu", "f\r\tu")).contains("Turns 0,")
+}
+
+// On Ribbon Lane, the fifth of these earns Slant, and the sixth earns Pair.
+const six_turns = "f\rd \rf\rf\rf\r.{right}\r"
+
+test "r redoes one turn at a time, with its points and its rope" {
+  undone = screen_after("{six_turns}uu")
+  expect undone.contains(each("Turns 4,", "Points 0 of", "┇", ": 2 turns to redo"))
+
+  once = screen_after("{six_turns}uur")
+  expect once.contains("Turns 5,") and once.contains("Points 20 of") and not once.contains("┇")
+
+  twice = screen_after("{six_turns}uurr")
+  expect twice.contains("Turns 6,") and twice.contains("Points 30 of")
+  expect twice == screen_after(six_turns) and not twice.contains("to redo")
+}
+
+test "with nothing to redo, r leaves the orders alone" {
+  screen = screen_after("{six_turns}uurr{right}r")
+  expect screen.contains("Turns 6,") and screen.contains("Bea 4m  step ahead")
+  expect screen == screen_after("{six_turns}{right}")
+}
+
+test "R keeps every turn, and those that were already waiting" {
+  expect screen_after("{six_turns}uRR") == with_waiting(screen_after(""), "6 turns")
+  ducking = screen_after("{six_turns}uRRrr")
+  expect ducking.contains("Bea is under a 2m banner") and ducking.contains("duck here, held by Gus")
+  expect screen_after("{six_turns}uRRrrrrrr") == screen_after(six_turns)
+}
+
+test "the waiting turns outlast a refused move, and are forgotten when a turn is played" {
+  var game = Game(carnival.routes[0])
+  refused = press(edit game, "{six_turns}uuuuuf\r")
+  expect refused.contains("No move: Bea is too tall") and refused.contains(": 5 turns to redo")
+  expect press(edit game, "r") == with_waiting(screen_after("f\rd \r"), "4 turns")
+  expect press(edit game, "\rx\r").contains(": 4 turns to redo")  // These would change nothing.
+
+  played = press(edit game, "f\r")
+  expect played.contains("Turns 3,") and not played.contains("to redo")
+  expect press(edit game, "r") == played
 }

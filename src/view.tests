@@ -143,3 +143,27 @@ test "no turns typed after the finish end the replay before its bow" (turns: Lis
     if has_bowed { return }
   }
 }
+
+// The first six turns of Ribbon Lane's solution, and the other nine.
+const six_turns = "f\rd \rf\rf\rf\r.\x1b[C\r"
+const nine_turns = "f\rf\rf\rd \r\x1b[C\x1b[A\r d\rf\rf\rf\r"
+
+test "each route keeps its own waiting turns, and a finished parade leaves none" {
+  var player = Player()
+  lane = player.press("\r")
+  bakers = player.press("{six_turns}Rq{down}\r")
+  expect bakers.contains("Bakers' Row") and player.press("r") == bakers
+
+  expect player.press("q\x1b[A\r").contains("Ribbon Lane: 6 turns to redo")
+  expect player.press("rrrrrr{nine_turns}").contains("★★★  30 of 30 points in 15 turns.")
+  expect player.press("q\x1b[A\r") == lane and player.press("r") == lane
+}
+
+test "the replay has no turn that was taken back and not redone" {
+  var player = Player()
+  detour = "\x1b[D\x1b[D\rf\r".repeat(6)
+  back = each("u".repeat(12), "Rrrrrrr")
+  _ = player.press("\r{six_turns}{detour}{back}{nine_turns}")
+  expect player.state.screen is :replay(replay)
+    and replay.parade == parade.Parade.rehearsed(carnival.routes[0])
+}

@@ -41,6 +41,13 @@ fn main() {
   }
 
   terminal.add("R".bytes)
+  wait_for(terminal, edit screen, "1,000 turns to redo")
+  for round in 1..=50 {
+    terminal.add("r".repeat(20).bytes)
+    wait_for(terminal, edit screen, "Turns {round * 20},")
+  }
+
+  terminal.add("R".bytes)
   wait_for(terminal, edit screen, "Turns 0,")
   terminal.add("f\rf\r".bytes)
   wait_for(terminal, edit screen, "No move: Bea is too tall")
