@@ -143,3 +143,34 @@ fn Game.begin_turn(edit self) {
   @has_given_orders = false
   @has_stumbled = false
 }
+
+// Taking back any number of turns, and redoing as many, gives exactly the parade that there was.
+// Nothing calls this, which is here for its claim.
+pub fn redo_brings_back_the_parade(
+  take game: Game,
+  turns: Size,
+  by_restart: Bool,
+) -> ProofOnly<Bool> {
+  require if by_restart { turns == game.parade.turns() } else { turns <= game.parade.turns() }
+  claim result
+
+  spec before = game.parade
+  if by_restart {
+    game.restart()
+  } else {
+    if game.has_given_orders { game.undo() }
+    for undone in 0..turns {
+      invariant game.parade.turns() == before.turns() - undone and not game.has_given_orders
+
+      game.undo()
+    }
+  }
+
+  for redone in 0..turns {
+    invariant game.parade.turns() == before.turns() - turns + redone
+
+    game.redo()
+  }
+
+  proof_only(identical(game.parade, before))
+}
