@@ -6,7 +6,8 @@ show the judges their formations, and then watch the parade replayed.
     stet build
     tmp/main
 
-It's made for a window of at least 80 by 24. It reads and saves no files, so stars last until you quit.
+It's made for a window of 80 by 24 or more, and asks for one if it has under 80 columns or 23 rows.
+It reads and saves no files, so stars last until you quit.
 
 ## How to play
 Give each dancer an order, and press Enter to move them all together.

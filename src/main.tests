@@ -35,3 +35,12 @@ test "it says so if there's no terminal" {
   Terminal.attached = false
   expect main() == 1 and Log.lines.any(line => line.contains("can't use the terminal"))
 }
+
+test "in a window of 1 by 1 it keeps running, and only Ctrl-C ends it" {
+  run_as_written()
+  Terminal.columns = 1
+  Terminal.rows = 1
+  Stdin.after(1s, "q")
+  Stdin.after(2s, "\x03")
+  expect main() == 130 and Terminal.mode is :normal and Log.lines.is_empty()
+}

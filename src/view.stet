@@ -6,7 +6,25 @@ import ./menu_view
 import ./play_view
 import ./replay_view
 
+// The screens are made for 80 by 24, but can spare a row.
+const min_columns = 80
+const min_rows = 23
+
 pub fn show(edit state: App) {
+  ui.with_size((columns, rows) => {
+    if columns < min_columns or rows < min_rows { ask_for_room() } else { show_screen(edit state) }
+  })
+}
+
+fn ask_for_room() {
+  // This holds back the library's own keys too, such as Ctrl-Z.
+  ui.intercept_keys(event => event is not :key(:char('c'), :ctrl))
+
+  // The size comes first, so that it's the last thing to be cut off.
+  ui.text("80 by 24 is needed. Please enlarge the window.")
+}
+
+fn show_screen(edit state: App) {
   if state.shows_help {
     if is_leaving() or ui.is_pressed(:enter) or ui.is_pressed(:char('?')) {
       state.shows_help = false

@@ -17,6 +17,10 @@ fn wait_for(terminal: net.Conn, edit screen: tui.Pane, text: Str) {
   }
 }
 
+fn resize(terminal: net.Conn, columns: Int) {
+  if Exec.resize(terminal, 24, columns) is not :done { panic("its window couldn't be resized") }
+}
+
 fn main() {
   program = settings.program("PROGRAM") else panic("PROGRAM isn't set")
   options = exec.Start {
@@ -53,6 +57,12 @@ fn main() {
   wait_for(terminal, edit screen, "No move: Bea is too tall")
   terminal.add("d \rf\rf\rf\r.{ahead}\r".bytes)
   wait_for(terminal, edit screen, "The judges applaud! Pair +10")
+
+  resize(terminal, columns: 60)
+  wait_for(terminal, edit screen, "80 by 24")
+  resize(terminal, columns: 80)
+  wait_for(terminal, edit screen, "The judges applaud! Pair +10")
+
   terminal.add("f\rf\rf\rd \r{ahead}{up}\r d\rf\rf\rf\r".bytes)
   wait_for(terminal, edit screen, "★★★  30 of 30 points in 15 turns.")
 
