@@ -74,6 +74,7 @@ fn draw_confetti(edit frame: Frame, turn: Size) {
   }
 }
 
+// Banners are drawn in light marks, so that the dancers stand out against them without color.
 fn draw_scenery(edit frame: Frame, street: Street, camera: Camera) {
   for y, row in street.rows {
     for x, ground in row {
@@ -84,8 +85,8 @@ fn draw_scenery(edit frame: Frame, street: Street, camera: Camera) {
         :banner(clearance) => {
           hem = road_row - rows_for(clearance) - 1
           style = Style { color: palette.banner(clearance) }
-          for cloth in 1..hem { frame.put(column, cloth, "██", style) }
-          frame.put(column, hem, "▼▼", style)
+          for cloth in 1..hem { frame.put(column, cloth, "░░", style) }
+          frame.put(column, hem, "▽▽", style)
         }
       }
     }

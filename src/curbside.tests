@@ -1,3 +1,4 @@
+import ./carnival
 import ./dancer { Performer, Pose }
 import ./parade { Parade }
 import ./route { Stand }
@@ -15,10 +16,10 @@ fn seen(turn: Size, is_cheering: Bool) -> Text {
 test "the crowd sees each dancer's place, pose and height, and how low each banner hangs" {
   expect seen(0, false).lines() == [
     `▾──▾──▾──▾──▾──▾──▾──▾──▾──▾──▾──▾──▾──▾──▾─`,
-    `                 ██             ██`,
-    `                 ██             ██`,
-    `               C ██             ▼▼`,
-    `              ─█─▼▼              G`,
+    `                 ░░             ░░`,
+    `                 ░░             ░░`,
+    `               C ░░             ▽▽`,
+    `              ─█─▽▽              G`,
     `               ║  B_            /█\`,
     `               ║ / \             ║`,
     `               ╨ \ /    ▓▓       ╨`,
@@ -57,6 +58,34 @@ test "nobody hides another's head, whatever their heights, poses and squares" {
       }
 
       expect dancers.all(dancer => frame.text().contains("{dancer.who.initial}"))
+    }
+  }
+}
+
+fn seen_on(route: Route, scene: Scene) -> Text {
+  var frame = Frame.new((80, height))
+  draw(edit frame, route, scene, 0, false)
+  frame.text()
+}
+
+test "among Grand Avenue's deep banners, only the dancers are solid" {
+  walk = Parade.rehearsed(carnival.routes[5])
+  picture = seen_on(walk.route, walk.scenes()[16])
+  expect picture.contains(each("░░░░", "▽▽▽▽", "B_", "C", "G", "I", "K_", "L"))
+  expect picture.count("█") == 4 and not picture.contains("▼")  // Bea and Kit are ducking.
+}
+
+test "on every turn of every solution, each banner in sight has its lower edge at its height" {
+  walk = Parade.rehearsed(carnival.routes[each(0..carnival.routes.size)])
+  for scene in walk.scenes() {
+    rows = seen_on(walk.route, scene).lines().map(line => line.pad_end(80).char_list())
+    camera = camera_on(scene.troupe.dancers, 0, walk.route.street, 80)
+    for y, grounds in walk.route.street.rows {
+      for x, ground in grounds {
+        :banner(clearance) = ground else continue
+        column = camera.column(Square { x, y })
+        if 0 <= column < 79 { expect rows[5 - clearance][column..column + 2].has('▽') }
+      }
     }
   }
 }
