@@ -58,12 +58,18 @@ These hold on any route, and not just the six.
 - A parade is finished exactly when the whole troupe is in the last two columns. That earns one star,
   with every formation two, and within par as well three. Par is the solution's length plus a quarter,
   rounded up.
-- Undo takes back the new orders, or else just the last turn, and a restart goes back to the start.
-  Giving an order or choosing a dancer never changes the parade.
-- A finished parade is handed to the replay as it was walked, and its route keeps the better of its old
-  and new stars. The replay starts at the beginning, goes one turn at a time in either direction, can
-  start again from the end, and never changes the parade. On each turn, it picks a dancer to follow who
-  moved or changed pose, if anyone did.
+- Undo takes back only the orders if any has been given, even one that changes nothing, and otherwise
+  just the last turn. A restart takes back every turn. Choosing a dancer isn't an order, and neither that
+  nor giving one changes the parade.
+- A redo brings back the earliest waiting turn and drops the orders. If none is waiting, it changes nothing.
+- Taking back any number of turns, by undo or restart, and redoing as many gives exactly the same parade.
+- Playing a turn keeps the turns before it, and forgets those that were waiting. An order, a refused move,
+  an undo, a redo, a restart, going to the menu and choosing another route lose no turn.
+- A finished parade is handed to the replay as it stood. Its route goes back to the start with nothing to
+  redo, and keeps the better of its old and new stars.
+- The replay starts at the beginning, goes one turn at a time in either direction, never reaches a turn
+  that's waiting, can start again from the end, and never changes the parade. On each turn, it picks a
+  dancer to follow who moved or changed pose, if anyone did.
 - Every route starts with no stars.
 
 The proofs stop at the methods of `Game`, `Replay` and `App` that the keys call, and say nothing about
@@ -75,8 +81,11 @@ what's drawn. They cover calls that return, so they don't rule out a panic.
 - **The screens.** The street is read back square by square on every turn of every solution, and so is
   every judges' card. Each arrow, link, refusal and verdict has an example, as do the roster, the menu and
   the view from the curb. Both of the replay's pictures show a dancer who acts, however far off the others
-  are, and the chosen dancer's banner can be read without color. Nothing checks the colors themselves, or
-  the wording of the tips and the page of rules.
+  are, and the chosen dancer's banner can be read without color. From the curb, each banner's lower edge
+  is read back on every turn of every solution. Nothing checks the colors themselves, or the wording of
+  the tips and the page of rules.
+- **A small window:** that every screen gives way to the request, that keys and replays wait, and that
+  all is as it was afterward.
 - **The six routes:** reading their pictures, and that they can be won. Each route's solution is typed in
   key by key, and has to earn three stars and be replayed as it was played.
 
