@@ -80,13 +80,18 @@ test "watching a rehearsal earns nothing" {
   expect player.state == Player().state
 }
 
-test "any keys can be pressed, on a screen of any size" (choices: List<u8>, columns: u8, rows: u8) {
+test "any keys can be pressed, on a screen of any size" (
+  choices: List<u8>,
+  columns: u8,
+  rows: u8,
+  has_room: Bool,
+) {
   set_time_limit(120s)
   var player = Player()
   _ = player.press(each("", "v", "\r", "\x1b[A\r"))
 
-  // Most generated sizes are too small to play in, so each is also tried with enough room.
-  (least_columns, least_rows) = each((0, 0), (80, 23))
+  // Most generated sizes are too small to play in, so half of them are given enough room.
+  (least_columns, least_rows) = if has_room { (80, 23) } else { (0, 0) }
   _ = player.resize((max(Int(columns), least_columns), max(Int(rows), least_rows)))
   for choice in choices {
     events = player.session.active_events()
