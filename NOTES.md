@@ -20,7 +20,15 @@ None.
 9. Taking back any number of turns, by undo or restart, and redoing as many gives exactly the parade
    that there was: places, poses, points, ropes and turns.
 10. No turn that was played is lost until the player plays another in place of it or of an earlier
-    one, finishes the parade or quits.
+    one, or finishes the parade.
+11. Quitting and starting again gives back every route exactly as it was last saved: places, poses,
+    points, ropes, played and waiting turns, and best parade.
+12. Whatever a save contains, loading it never crashes the game, and never gives a position, points or
+    stars that legal turns from the route's start don't earn.
+13. A route's best parade never gets worse through play, and its stars never fall.
+14. Every turn that's played, taken back or redone, and every finish, is saved before the screen shows
+    it, or else the screen says "Not saved". There's never half a save.
+15. A save that the game hasn't loaded is never written over, and nor is a damaged one that it kept.
 
 ## Other rules
 - An arm reaches the eight squares around it, and has to reach the square where the duck ends.
@@ -52,6 +60,25 @@ None.
 - At 80 by 23, the playing screen has the whole card, troupe and keys. A street that's five squares wide
   then leaves no row for the tip, or for the road under the dancers' feet in the replay.
 - Par is the length of the route's own solution, plus a quarter, rounded up.
-- Every route is open from the start, and keeps its unfinished parade, its waiting turns and its best
-  stars until the program ends. Nothing is saved.
-- The exit code is 0 after `q`, 130 after Ctrl-C, and 1 if there's no terminal.
+- Every route is open from the start.
+- The game opens on the menu, at the route where a turn was last played, taken back or redone, or else
+  at the first. Orders that weren't played aren't saved.
+- The best parade has the most points, and then the fewest turns. In a tie, the older stays. Watching
+  the solution never counts.
+- The replay after a finish is of the parade just walked, and says "New best" if it became the best.
+- Leaving the replay of a best parade returns to the same route. If `b` finds none, the menu says so until
+  another route is chosen or the menu is left.
+- A route's line on the menu has its best parade's points and turns, and its played and waiting turns.
+  If a line wouldn't fit, the menu leaves out the numbers of dancers.
+- A save is damaged if it can't be understood, has a turn that the rules refuse, or has a best parade that
+  doesn't finish. That includes what the game never writes: a turn that changes nothing, a turn after the
+  finish, and played or waiting turns that reach the finish.
+- The menu names the copy of a damaged save for the whole of that sitting.
+- A save that fails is tried again at each change, and on quitting by `q`, Ctrl-C or a signal. If that
+  last try fails, standard error says why.
+- If there's a save that can't be opened or set aside, or neither variable gives a folder, the whole
+  sitting is "Not saved".
+- A folder that can't be made at the start, or is removed during play, is made at the next change that
+  can. If some other save has appeared there by then, it's left alone, and the game is "Not saved".
+- The exit code is 0 after `q` and 130 after Ctrl-C, saved or not. It's 1 if there's no terminal, or if
+  another copy is running on the same folder.
