@@ -1,13 +1,18 @@
 // A sitting at the game: a parade on each route, the best that each has gone, and what's on screen.
 import ./game { Game, is_fresh }
-import ./parade { Parade }
+import ./parade { Parade, is_as_good }
 import ./replay { Replay, has_just_begun }
 import ./route { Route }
 
-pub type Screen = menu | playing | replay(Replay) | rehearsal(Replay)
+pub type Screen = menu | playing | replay(Replay, is_new_best: Bool) | rehearsal(Replay)
 
-// `stars` is the most that a finished parade on this route has had.
-pub data Entry { game: Game, stars: Size = 0 }
+// `best` is the best parade that has been finished on this route. It's shared, since the screen
+// copies the whole app at every key.
+pub data Entry { game: Game, best: Frozen<Parade>? = none }
+
+pub fn Entry.stars(self) -> Size {
+  if @best is some(best) { best.stars() } else { 0 }
+}
 
 pub data App {
   entries: List<Entry>,
@@ -18,8 +23,8 @@ pub data App {
 
 pub fn App.new(routes: [Route]) -> App {
   claim result.entries.size == routes.size and every at in 0..routes.size {
-    Entry { game, stars } = result.entries[at]
-    identical(game.parade.route, routes[at]) and game.parade.turns() == 0 and stars == 0
+    Entry { game, best } = result.entries[at]
+    identical(game.parade.route, routes[at]) and game.parade.turns() == 0 and best is none
   }
 
   App { entries: routes.map(route => Entry { game: Game(route) }) }
@@ -40,7 +45,8 @@ pub fn App.watch_rehearsal(edit self) {
   @screen = :rehearsal(Replay(Parade.rehearsed(@entries[@chosen].game.parade.route)))
 }
 
-// Replays the chosen parade if it has just finished, and clears its route for another try.
+// Replays the chosen parade if it has just finished, keeps it if it's the best so far, and clears
+// its route for another try.
 pub fn App.replay_if_finished(edit self) {
   require @chosen < @entries.size
   spec before = old @entries[@chosen]
@@ -51,10 +57,12 @@ pub fn App.replay_if_finished(edit self) {
   }
 
   claim if walked.is_finished() {
-    Entry { game, stars } = @entries[@chosen]
-    @screen is :replay(replay)
+    Entry { game, best } = @entries[@chosen]
+    @screen is :replay(replay, is_new_best)
       and has_just_begun(replay, walked)
-      and stars == max(before.stars, walked.stars())
+      and is_new_best == not (before.best is some(earlier) and is_as_good(earlier, walked))
+      and best is some(kept)
+      and (if is_new_best { identical(kept.value, walked) } else { identical(best, before.best) })
       and identical(game.parade.route, walked.route)
       and game.parade.turns() == 0
       and game.parade.turns_waiting() == 0
@@ -65,8 +73,9 @@ pub fn App.replay_if_finished(edit self) {
 
   edit entry = @entries[@chosen]
   if not entry.game.parade.is_finished() { return }
-  entry.stars = max(entry.stars, entry.game.parade.stars())
-  @screen = :replay(Replay(entry.game.parade))
+  is_new_best = if entry.best is some(best) { entry.game.parade.beats(best) } else { true }
+  if is_new_best { entry.best = Frozen.of(entry.game.parade) }
+  @screen = :replay(Replay(entry.game.parade), is_new_best)
   entry.game = Game(entry.game.parade.route)
 }
 
@@ -74,6 +83,6 @@ pub fn App.replay_if_finished(edit self) {
 pub fn App.leave(edit self) {
   claim identical(@entries, old @entries) and @screen is :menu
 
-  if @screen is :replay(_) { @choose_next(1) }
+  if @screen is :replay(_, _) { @choose_next(1) }
   @screen = :menu
 }

@@ -44,7 +44,7 @@ fn route_line(entry: Entry, is_chosen: Bool) {
   progress = if walk.turns() > 0 { "{walk.turns().with_noun("turn", "turns")} in" } else { "" }
   runs = [
     Run { text: name, style: Style { reverse: is_chosen } },
-    Run { text: "  {wording.stars(entry.stars)}  ", style: palette.gold },
+    Run { text: "  {wording.stars(entry.stars())}  ", style: palette.gold },
     Run { text: progress.pad_end(14), style: palette.faint },
   ]
   ui.styled_text(runs, wraps: false, align: :center)

@@ -204,6 +204,8 @@ pub fn Parade.is_finished(self) -> Bool {
   @now().troupe.dancers.all(dancer => dancer.square.x >= @route.finish_column())
 }
 
+pub fn Parade.points(self) -> Int { @now().points(@route) }
+
 // One star is for finishing, two are for full marks, and three are for full marks within par.
 pub fn Parade.stars(self) -> Size {
   claim (result >= 1) == @is_finished()
@@ -212,6 +214,18 @@ pub fn Parade.stars(self) -> Size {
   claim result <= 3
 
   if not @is_finished() { return 0 }
-  if @now().points(@route) < @route.full_marks() { return 1 }
+  if @points() < @route.full_marks() { return 1 }
   if @turns() > @route.par() { 2 } else { 3 }
+}
+
+// More points win, and then fewer turns. In a tie, neither beats the other.
+pub fn Parade.beats(self, other: Parade) -> Bool {
+  claim result == not is_as_good(other, self)
+
+  if @points() == other.points() { @turns() < other.turns() } else { @points() > other.points() }
+}
+
+pub spec fn is_as_good(parade: Parade, other: Parade) -> Bool {
+  parade.points() >= other.points()
+    and (parade.points() > other.points() or parade.turns() <= other.turns())
 }

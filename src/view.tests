@@ -49,7 +49,8 @@ test "every route can be won from the keyboard, and the replay is what was playe
   for number, route in carnival.routes {
     expect player.press("").contains("▶ {route.name}")
     expect player.press("\r" + rehearsal_keys(number)).contains("{route.name}: replay")
-    expect player.state.screen is :replay(replay)
+    expect player.press("").contains("New best!")
+    expect player.state.screen is :replay(replay, _)
       and replay.parade == parade.Parade.rehearsed(route)
     expect player.press("\x1b[C".repeat(route.rehearsal.size) + "\r").count("★★★") == number + 1
   }
@@ -183,7 +184,7 @@ test "the replay has no turn that was taken back and not redone" {
   detour = "\x1b[D\x1b[D\rf\r".repeat(6)
   back = each("u".repeat(12), "Rrrrrrr")
   _ = player.press("\r{six_turns}{detour}{back}{nine_turns}")
-  expect player.state.screen is :replay(replay)
+  expect player.state.screen is :replay(replay, _)
     and replay.parade == parade.Parade.rehearsed(carnival.routes[0])
 }
 
@@ -262,4 +263,43 @@ test "at 80 by 23, Grand Avenue has its whole troupe, card and keys, and the wai
 
   rules = player.press("?")
   expect rules.contains("Redo (r)") and rules.contains("play another.") and not rules.contains("…")
+}
+
+const five_turns = "f\rd \rf\rf\rf\r"
+const last_six = "d \r\x1b[C\x1b[A\r d\rf\rf\rf\r"
+
+// Each of these is Ribbon Lane in 15 turns. One leaves out the Pair, and one shows it a turn late.
+const without_pair = "{five_turns}f\rf\r.\x1b[C\rf\r{last_six}"
+const late_pair = "{five_turns}f\r.\x1b[C\rf\rf\r{last_six}"
+
+fn with_detours(count: Size) -> Text { six_turns + "\x1b[D\x1b[D\rf\r".repeat(count) + nine_turns }
+
+// Walks Ribbon Lane from the menu, and comes back to it there. Returns the replay's first screen.
+fn Player.finish(edit self, keys: Str) -> Text {
+  replay = @press("\r{keys}")
+  _ = @press("q\x1b[A")
+  replay
+}
+
+test "more points make a new best, and then fewer turns, and the replay is of the latest parade" {
+  var player = Player()
+  for (keys, verdict, is_new_best, stars) in [
+    (copy without_pair, "★☆☆  20 of 30 points in 15 turns.", true, "★☆☆"),
+    (with_detours(3), "★★☆  30 of 30 points in 21 turns.", true, "★★☆"),
+    (with_detours(1), "★★★  30 of 30 points in 17 turns.", true, "★★★"),
+    (copy without_pair, "★☆☆  20 of 30 points in 15 turns.", false, "★★★"),
+    (with_detours(2), "★★★  30 of 30 points in 19 turns.", false, "★★★"),
+  ] {
+    replay = player.finish(keys)
+    expect replay.contains(verdict) and replay.contains("New best") == is_new_best
+    expect player.press("").contains(stars)
+  }
+}
+
+test "in a tie, the older parade stays the best" {
+  var player = Player()
+  _ = player.finish(with_detours(0))
+  replay = player.finish(late_pair)
+  expect replay.contains("30 of 30 points in 15 turns.") and not replay.contains("New best")
+  expect player.state.entries[0].best == Frozen.of(parade.Parade.rehearsed(carnival.routes[0]))
 }

@@ -40,7 +40,7 @@ pub fn stars(count: Size) -> Text { "★".repeat(count) + "☆".repeat(3 - count
 // Sums up a finished parade, and says what the next star would take.
 pub fn verdict(walk: Parade) -> Text {
   route = walk.route
-  score = "{walk.now().points(route)} of {route.full_marks()} points in {walk.turns()} turns."
+  score = "{walk.points()} of {route.full_marks()} points in {walk.turns()} turns."
   advice = match walk.stars() {
     3 => "A perfect parade!"
     2 => "Take {route.par()} or fewer for a third star."
