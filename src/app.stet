@@ -4,7 +4,12 @@ import ./parade { Parade, is_as_good }
 import ./replay { Replay, has_just_begun }
 import ./route { Route }
 
-pub type Screen = menu | playing | replay(Replay, is_new_best: Bool) | rehearsal(Replay)
+pub type Screen =
+  | menu
+  | playing
+  | replay(Replay, is_new_best: Bool)
+  | best(Replay)
+  | rehearsal(Replay)
 
 // `best` is the best parade that has been finished on this route. It's shared, since the screen
 // copies the whole app at every key.
@@ -19,6 +24,8 @@ pub data App {
   chosen: Size = 0,
   screen: Screen = :menu,
   shows_help: Bool = false,
+  // The player has asked for the chosen route's best parade, and it has none.
+  says_no_best: Bool = false,
 }
 
 pub fn App.new(routes: [Route]) -> App {
@@ -34,6 +41,7 @@ pub fn App.choose_next(edit self, offset: Int) {
   claim identical(@entries, old @entries) and @chosen < @entries.size
 
   @chosen = (@chosen + offset).floor_mod(@entries.size)
+  @says_no_best = false
 }
 
 pub fn App.watch_rehearsal(edit self) {
@@ -43,6 +51,22 @@ pub fn App.watch_rehearsal(edit self) {
     and identical(replay.parade.route, @entries[@chosen].game.parade.route)
 
   @screen = :rehearsal(Replay(Parade.rehearsed(@entries[@chosen].game.parade.route)))
+}
+
+pub fn App.watch_best(edit self) {
+  require @chosen < @entries.size
+  claim if @entries[@chosen].best is some(best) {
+    identical(self, App { ..old self, screen: @screen })
+      and @screen is :best(replay)
+      and has_just_begun(replay, best)
+  } else {
+    identical(self, App { ..old self, says_no_best: true })
+  }
+
+  match @entries[@chosen].best {
+    some(best) => @screen = :best(Replay(best.value))
+    none => @says_no_best = true
+  }
 }
 
 // Replays the chosen parade if it has just finished, keeps it if it's the best so far, and clears
@@ -79,10 +103,12 @@ pub fn App.replay_if_finished(edit self) {
   entry.game = Game(entry.game.parade.route)
 }
 
-// Goes back to the menu. After the player's own replay, that offers the next route.
+// Goes back to the menu. After the replay that follows a finish, that offers the next route.
 pub fn App.leave(edit self) {
   claim identical(@entries, old @entries) and @screen is :menu
+  claim old @screen is :replay(_, _) or @chosen == old @chosen
 
   if @screen is :replay(_, _) { @choose_next(1) }
   @screen = :menu
+  @says_no_best = false
 }

@@ -43,11 +43,13 @@ fn show_screen(edit state: App) {
     :replay(replay, is_new_best) => {
       replay_view.show(edit replay, if is_new_best { "replay. New best!" } else { "replay" })
     }
+    :best(replay) => replay_view.show(edit replay, "best parade")
     :rehearsal(replay) => replay_view.show(edit replay, "rehearsal")
   }
 
   // Enter waits for a replay's last turn, so that a move too many at the finish doesn't skip it.
-  is_over = state.screen is :replay(replay, _) | :rehearsal(replay) and replay.is_at_end()
+  is_over =
+    state.screen is :replay(replay, _) | :best(replay) | :rehearsal(replay) and replay.is_at_end()
   if is_leaving() or (is_over and ui.is_pressed(:enter)) { state.leave() }
 }
 

@@ -4,6 +4,7 @@ import ./parade
 import ./turn { Order }
 
 const down = "\x1b[B"
+const menu_keys = "↑↓ choose  Enter play  b best parade  v watch a solution  ? rules  q quit"
 
 type Player { state: App, session: ui.Session }
 
@@ -119,12 +120,12 @@ test "the menu gives each route its own troupe, stars and progress" {
   var player = Player()
   menu = player.press("{down}\r{rehearsal_keys(1)}q\rf\rq")
   expect menu.lines().filter(line => line.contains("dancers")).map(line => line.trim()) == [
-    "Ribbon Lane       2 dancers   ☆☆☆",
-    "Bakers' Row       3 dancers   ★★★",
-    "▶ Laundry Alley     4 dancers   ☆☆☆  1 turn in",
-    "Fountain Square   4 dancers   ☆☆☆",
-    "The Long Arcade   5 dancers   ☆☆☆",
-    "Grand Avenue      6 dancers   ☆☆☆",
+    "Ribbon Lane     2 dancers  ☆☆☆",
+    "Bakers' Row     3 dancers  ★★★ 75 points in 23 turns",
+    "▶ Laundry Alley   4 dancers  ☆☆☆                        1 turn in",
+    "Fountain Square 4 dancers  ☆☆☆",
+    "The Long Arcade 5 dancers  ☆☆☆",
+    "Grand Avenue    6 dancers  ☆☆☆",
   ]
 }
 
@@ -145,7 +146,7 @@ test "the menu pictures the chosen route's troupe, and names its keys" {
   picture = menu.lines()[3..11].join("")
   expect Performer.all.filter(who => picture.contains("{who.initial}"))
     == carnival.routes[number].troupe.dancers.map(dancer => dancer.who)
-  expect menu.contains("↑↓ choose  Enter play  v watch a solution  ? rules  q quit")
+  expect menu.contains(menu_keys)
 }
 
 test "one turn too many on the arrow keys doesn't skip the replay" {
@@ -203,7 +204,16 @@ test "a small window asks for room, takes no keys, and leaves the parade as it w
 
 test "every screen gives way in a small window, and none of its keys does anything" {
   var player = Player()
-  before = player.press(each("", "?", "v", "\r{six_turns}ud", "\r{six_turns}{nine_turns}"))
+  before = player.press(
+    each(
+      "",
+      "?",
+      "v",
+      "\r{six_turns}ud",
+      "\r{six_turns}{nine_turns}",
+      "\r{six_turns}{nine_turns}q\x1b[Ab",
+    )
+  )
   state = copy player.state
   events = player.session.active_events()
   expect player.resize(each((79, 200), (200, 22))).trim() == request
@@ -302,4 +312,70 @@ test "in a tie, the older parade stays the best" {
   replay = player.finish(late_pair)
   expect replay.contains("30 of 30 points in 15 turns.") and not replay.contains("New best")
   expect player.state.entries[0].best == Frozen.of(parade.Parade.rehearsed(carnival.routes[0]))
+}
+
+test "b replays the best parade, and comes back to the same route with nothing changed" {
+  var player = Player()
+  _ = player.finish(with_detours(0))
+  _ = player.finish(late_pair)
+  menu = player.press("\rf\rq")
+  before = copy player.state
+  expect player.press("b").contains("Ribbon Lane: best parade")
+  expect player.wait(500ms).contains("Turns 1,")
+  sixth = player.press("\x1b[C".repeat(5))
+  expect sixth.contains("Turns 6,") and sixth.contains("The judges applaud! Pair +10")
+  expect not player.press("\x1b[C").contains("applaud")
+  expect player.press("\r").contains("Turns 7,") and not player.press("").contains("New best")
+
+  expect player.press(each("q", "\x1b", "\x1b[C".repeat(8) + "\r")) == menu
+  expect player.state == before and menu.contains("▶ Ribbon Lane") and menu.contains("1 turn in")
+}
+
+test "b says if there's no finished parade, which watching the solution doesn't give" {
+  var player = Player()
+  menu = player.press("{down}v{"\x1b[C".repeat(23)}\r")
+  expect menu.contains("▶ Bakers' Row") and not menu.contains("★")
+  expect player.press("b").contains("Bakers' Row has no finished parade yet.")
+  _ = player.press(each("{down}\x1b[A", "\rq", "vq"))
+  expect player.press("") == menu
+}
+
+test "the menu counts the waiting turns, even at the start" {
+  var player = Player()
+  expect player.press("\r{six_turns}uuq").contains("☆☆☆   4 turns in, 2 waiting")
+  expect player.press("\rRq").contains("☆☆☆   0 turns in, 6 waiting")
+}
+
+// Gives Grand Avenue a best parade, and another that's 16 turns in with 12 waiting.
+fn Player.walk_grand_avenue(edit self) -> Text {
+  turns = carnival.routes[5].rehearsal[..28].map(orders => orders.map(key_for).join("") + "\r")
+  @press("\x1b[A\r{rehearsal_keys(5)}q\x1b[A\r{turns.join("")}{"u".repeat(12)}")
+}
+
+test "at 80 by 23, the menu has Grand Avenue's whole line, and every key" {
+  var player = Player((80, 23))
+  _ = player.walk_grand_avenue()
+  menu = player.press("q")
+  expect menu.contains(
+    "▶ Grand Avenue    6 dancers  ★★★ 190 points in 44 turns  16 turns in, 12 waiting"
+  )
+  expect menu.contains(menu_keys) and not menu.contains("…")
+}
+
+test "a route's line still fits with thousands of turns" {
+  var player = Player((80, 23))
+  edit entry = player.state.entries[5]
+  route = copy carnival.routes[5]
+  stand = List.filled(6, Order.step(:here))
+  var best = parade.Parade(route)
+  for orders in List.filled(1000, stand) + route.rehearsal { best.play(orders) }
+  entry.best = Frozen.of(best)
+  for number in 0..2000 {
+    entry.game.give_everyone(if number % 2 == 0 { :arm } else { :step(:here) })
+    entry.game.go()
+  }
+
+  for _ in 0..1000 { entry.game.undo() }
+  expect player.press("")
+    .contains("Grand Avenue     ★★☆ 190 points in 1,044 turns  1,000 turns in, 1,000 waiting")
 }

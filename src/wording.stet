@@ -37,15 +37,29 @@ pub fn new_awards(route: Route, before: Scene, after: Scene) -> Text? {
 
 pub fn stars(count: Size) -> Text { "★".repeat(count) + "☆".repeat(3 - count) }
 
+pub fn score(walk: Parade) -> Text {
+  "{walk.points()} points in {walk.turns().with_noun("turn", "turns")}"
+}
+
+// Says how far a parade has got, as in "4 turns in, 2 waiting". It's empty if it hasn't begun.
+pub fn progress(walk: Parade) -> Text {
+  played = "{walk.turns().with_noun("turn", "turns")} in"
+  if walk.turns_waiting() > 0 {
+    return "{played}, {walk.turns_waiting().with_commas()} waiting"
+  }
+
+  if walk.turns() > 0 { played } else { "" }
+}
+
 // Sums up a finished parade, and says what the next star would take.
 pub fn verdict(walk: Parade) -> Text {
   route = walk.route
-  score = "{walk.points()} of {route.full_marks()} points in {walk.turns()} turns."
+  marks = "{walk.points()} of {route.full_marks()} points in {walk.turns()} turns."
   advice = match walk.stars() {
     3 => "A perfect parade!"
     2 => "Take {route.par()} or fewer for a third star."
     else => "Show every formation for more stars."
   }
 
-  "{stars(walk.stars())}  {score} {advice}"
+  "{stars(walk.stars())}  {marks} {advice}"
 }
