@@ -22,6 +22,8 @@ pub fn Entry.stars(self) -> Size {
 pub data App {
   entries: List<Entry>,
   chosen: Size = 0,
+  // The route where a turn was last played, taken back or redone.
+  last_walked: Size = 0,
   screen: Screen = :menu,
   shows_help: Bool = false,
   // The player has asked for the chosen route's best parade, and it has none.

@@ -35,8 +35,15 @@ pub fn Game.new(take route: Route) -> Game {
   claim identical(result.parade.route, old route) and result.parade.turns() == 0
   claim result.parade.turns_waiting() == 0 and is_fresh(result)
 
-  orders = route.troupe.holding_orders()
-  Game { parade: Parade(route), orders }
+  Game.resumed(Parade(route))
+}
+
+// Takes up a parade where it stands, with no orders given.
+pub fn Game.resumed(take parade: Parade) -> Game {
+  claim identical(result.parade, old parade) and is_fresh(result)
+
+  orders = parade.now().troupe.holding_orders()
+  Game { parade, orders }
 }
 
 pub fn Game.dancers(self) -> [Dancer] { @parade.now().troupe.dancers }

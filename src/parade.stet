@@ -124,6 +124,18 @@ pub fn Parade.turns_waiting(self) -> Size {
   @history.size - 1 - @position
 }
 
+// Returns the orders of every turn, including those that are waiting.
+pub fn Parade.orders(self) -> List<List<Order>> {
+  List.filled_by(@history.size - 1, at => orders_between(@history[at], @history[at + 1]))
+}
+
+fn orders_between(before: Scene, after: Scene) -> List<Order> {
+  List.filled_by(
+    before.troupe.dancers.size,
+    at => turn.order_between(before.troupe.dancers[at], after.troupe.dancers[at]),
+  )
+}
+
 pub fn Scene.rope(self, route: Route) -> Size {
   judging.rope(route.stands, @awards, route.street.length())
 }

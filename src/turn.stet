@@ -1,4 +1,5 @@
 // One turn: every dancer gets an order, and then they all move together or nobody does.
+import json { Json }
 import ./dancer { Dancer, Performer, Pose }
 import ./pairing { Partners, is_pairing, pair_up }
 import ./street { Square, Street }
@@ -13,6 +14,8 @@ pub table Heading | dx: Int | dy: Int {
 
 // A dancer who gives an arm stands still.
 pub type Order = step(Heading) | duck(Heading) | arm
+
+pub Order is Json
 
 pub type Refusal =
   | blocked(Performer)
@@ -82,6 +85,25 @@ pub fn obey(dancer: Dancer, order: Order) -> Dancer {
   heading = order.heading()
   square = Square { x: dancer.square.x + heading.dx, y: dancer.square.y + heading.dy }
   Dancer { who: dancer.who, square, pose: pose_for(order) }
+}
+
+// Returns the order that took a dancer from `before` to `after`.
+pub fn order_between(before: Dancer, after: Dancer) -> Order {
+  claim every order: Order {
+    if has_obeyed(before, order, after) { result == order }
+  }
+
+  heading = heading_of(after.square.x - before.square.x, after.square.y - before.square.y)
+  match after.pose {
+    :standing => :step(heading)
+    :ducking => :duck(heading)
+    :steadying => :arm
+  }
+}
+
+fn heading_of(dx: Int, dy: Int) -> Heading {
+  Heading.all.first_where(heading => heading.dx == dx and heading.dy == dy)
+    else panic("nobody goes more than one square in a turn")
 }
 
 pub fn landings(dancers: [Dancer], orders: [Order]) -> List<Dancer> {
