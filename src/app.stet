@@ -19,11 +19,15 @@ pub fn Entry.stars(self) -> Size {
   if @best is some(best) { best.stars() } else { 0 }
 }
 
+// A save is `due` from a change until it's been tried, which is before the screen is next painted.
+pub type Saving = done | due | failed
+
 pub data App {
   entries: List<Entry>,
   chosen: Size = 0,
   // The route where a turn was last played, taken back or redone.
   last_walked: Size = 0,
+  saving: Saving = :done,
   screen: Screen = :menu,
   shows_help: Bool = false,
   // The player has asked for the chosen route's best parade, and it has none.
@@ -45,6 +49,16 @@ pub fn App.choose_next(edit self, offset: Int) {
   @chosen = (@chosen + offset).floor_mod(@entries.size)
   @says_no_best = false
 }
+
+// Notes that a turn was played, taken back or redone on the chosen route.
+pub fn App.note_change(edit self) {
+  claim identical(self, App { ..old self, last_walked: old @chosen, saving: :due })
+
+  @last_walked = @chosen
+  @saving = :due
+}
+
+pub fn App.is_unsaved(self) -> Bool { @saving is not :done }
 
 pub fn App.watch_rehearsal(edit self) {
   require @chosen < @entries.size

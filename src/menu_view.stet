@@ -33,6 +33,10 @@ pub fn show(edit state: App) {
     ui.label("{walk.route.name} has no finished parade yet.", style: palette.gold, align: :center)
   }
 
+  if state.is_unsaved() {
+    ui.label(wording.not_saved, style: palette.bad, align: :center)
+  }
+
   play_view.legend([
     ("↑↓", "choose"),
     ("Enter", "play"),

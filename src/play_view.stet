@@ -30,7 +30,7 @@ const order_keys: List<(Key, Order)> = [
 const panel_height = 8
 const figure_width = 18
 
-pub fn show(edit game: Game) {
+pub fn show(edit game: Game, is_unsaved: Bool = false) {
   handle_keys(edit game)
   route = game.parade.route
   scene = game.parade.now()
@@ -48,14 +48,17 @@ pub fn show(edit game: Game) {
     ui.label(route.tip, style: palette.faint, align: :center)
   })
 
-  legend([
-    ("←↑↓→", "step"),
-    (".", "stand"),
-    ("wasd", "duck"),
-    ("x", "duck here"),
-    ("Space", "arm"),
-    ("f", "all ahead"),
-  ])
+  legend(
+    [
+      ("←↑↓→", "step"),
+      (".", "stand"),
+      ("wasd", "duck"),
+      ("x", "duck here"),
+      ("Space", "arm"),
+      ("f", "all ahead"),
+    ],
+    is_unsaved,
+  )
   legend([
     ("Enter", "move"),
     ("Tab", "next dancer"),
@@ -113,14 +116,18 @@ pub fn street(route: Route, scene: Scene, orders: [Order], selected: Size?, focu
   })
 }
 
-// A line of keys, each with what it does.
-pub fn legend(keys: [(Str, Str)]) {
-  runs = keys.flat_map(((key, action)) => {
+// A line of keys, each with what it does. The warning goes here, as there may be no row to spare.
+pub fn legend(keys: [(Str, Str)], is_unsaved: Bool = false) {
+  var runs = keys.flat_map(((key, action)) => {
     [
       Run { text: " {key}", style: Style { bold: true } },
       Run { text: " {action} ", style: palette.faint },
     ]
   })
+
+  if is_unsaved {
+    runs.push(Run { text: " {wording.not_saved}", style: palette.bad })
+  }
 
   ui.styled_text(runs, wraps: false, align: :center)
 }

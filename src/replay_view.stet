@@ -9,7 +9,7 @@ import ./wording
 
 const beat = 500ms
 
-pub fn show(edit replay: Replay, title: Str) {
+pub fn show(edit replay: Replay, title: Str, is_unsaved: Bool = false) {
   if replay.is_playing and ui.every("beat", beat) { replay.tick() }
   if ui.is_pressed(:char(' ')) { replay.toggle() }
   if ui.is_pressed(:left) { replay.step_back() }
@@ -26,11 +26,14 @@ pub fn show(edit replay: Replay, title: Str) {
   })
 
   ui.label(wording.verdict(replay.parade), style: Style { bold: true }, align: :center)
-  play_view.legend([
-    ("Space", if replay.is_playing { "pause" } else { "play" }),
-    ("←→", "turn by turn"),
-    (if replay.is_at_end() { "Enter" } else { "q" }, "go on"),
-  ])
+  play_view.legend(
+    [
+      ("Space", if replay.is_playing { "pause" } else { "play" }),
+      ("←→", "turn by turn"),
+      (if replay.is_at_end() { "Enter" } else { "q" }, "go on"),
+    ],
+    is_unsaved,
+  )
 }
 
 // Names the figures that were earned on the turn that's showing.

@@ -34,23 +34,33 @@ fn show_screen(edit state: App) {
   }
 
   if ui.is_pressed(:char('?')) { state.shows_help = true }
+  is_unsaved = state.is_unsaved()
   match edit state.screen {
     :menu => return menu_view.show(edit state)
-    :playing => {
-      play_view.show(edit state.entries[state.chosen].game)
-      state.replay_if_finished()
-    }
+    :playing => play(edit state)
     :replay(replay, is_new_best) => {
-      replay_view.show(edit replay, if is_new_best { "replay. New best!" } else { "replay" })
+      title = if is_new_best { "replay. New best!" } else { "replay" }
+      replay_view.show(edit replay, title, is_unsaved)
     }
-    :best(replay) => replay_view.show(edit replay, "best parade")
-    :rehearsal(replay) => replay_view.show(edit replay, "rehearsal")
+    :best(replay) => replay_view.show(edit replay, "best parade", is_unsaved)
+    :rehearsal(replay) => replay_view.show(edit replay, "rehearsal", is_unsaved)
   }
 
   // Enter waits for a replay's last turn, so that a move too many at the finish doesn't skip it.
   is_over =
     state.screen is :replay(replay, _) | :best(replay) | :rehearsal(replay) and replay.is_at_end()
   if is_leaving() or (is_over and ui.is_pressed(:enter)) { state.leave() }
+}
+
+fn play(edit state: App) {
+  is_unsaved = state.is_unsaved()
+  edit game = state.entries[state.chosen].game
+  turns = game.parade.turns()
+  play_view.show(edit game, is_unsaved)
+
+  // A pass takes one key at most, and every change to a parade changes its count of turns.
+  if game.parade.turns() != turns { state.note_change() }
+  state.replay_if_finished()
 }
 
 fn is_leaving() -> Bool { ui.is_pressed(:escape) or ui.is_pressed(:char('q')) }

@@ -6,7 +6,7 @@ import ./turn { Order }
 const down = "\x1b[B"
 const menu_keys = "↑↓ choose  Enter play  b best parade  v watch a solution  ? rules  q quit"
 
-type Player { state: App, session: ui.Session }
+type Player { state: App, session: ui.Session, can_save: Bool = true, saves_tried: Size = 0 }
 
 fn Player.new(size: (Int, Int) = (80, 24)) -> Player {
   Player { state: App(carnival.routes), session: ui.Session.new(size) }
@@ -14,7 +14,15 @@ fn Player.new(size: (Int, Int) = (80, 24)) -> Player {
 
 fn Player.press(edit self, keys: Str) -> Text {
   @session.send_keys(keys)
-  @session.render((edit provider) => with ui.View = edit provider { show(edit @state) }).text()
+  frame = @session.render((edit provider) => with ui.View = edit provider {
+    show(edit @state)
+    if @state.saving is :due {
+      @saves_tried += 1
+      @state.saving = if @can_save { :done } else { :failed }
+    }
+  })
+
+  frame.text()
 }
 
 fn Player.resize(edit self, size: (Int, Int)) -> Text {
@@ -378,4 +386,49 @@ test "a route's line still fits with thousands of turns" {
   for _ in 0..1000 { entry.game.undo() }
   expect player.press("")
     .contains("Grand Avenue     ★★☆ 190 points in 1,044 turns  1,000 turns in, 1,000 waiting")
+}
+
+test "each turn that's played, taken back or redone asks for a save, and marks its route" {
+  var player = Player()
+  _ = player.press("\rf\rq{down}\rf\r")
+  expect player.saves_tried == 2 and player.state.last_walked == 1
+  (keys, changes) = each(("d \r", 1), ("u", 1), ("R", 1), ("ur", 2), ("ud\x7fr", 2), ("d \rR", 2))
+  _ = player.press("q\x1b[A\r{keys}")
+  expect player.saves_tried == 2 + changes and player.state.last_walked == 0
+}
+
+test "keys that change no parade ask for no save, and don't mark their route" {
+  var player = Player()
+  _ = player.press("{down}\rf\rq\x1b[A")
+  _ = player.press(each("\ru", "\rR", "\rr", "\r\r", "\rd\r", "\rfu", "\r?q", "v\x1b[C", "b"))
+  expect player.saves_tried == 1 and player.state.last_walked == 1
+}
+
+test "the menu, the playing screen and every replay say Not saved, until a save works" {
+  var player = Player((80, 23))
+  player.can_save = false
+  expect player.press("\r{six_turns}").contains("Not saved")
+  for keys in [nine_turns, "q", "\x1b[Ab", "qv", "q\r"] {
+    screen = player.press(keys)
+    expect screen.contains("Not saved") and not screen.contains("…")
+  }
+
+  player.can_save = true
+  for keys in ["f\r", "q", "b"] { expect not player.press(keys).contains("Not saved") }
+}
+
+test "at 80 by 23, the warning hides nothing on Grand Avenue" {
+  var player = Player((80, 23))
+  before = player.walk_grand_avenue()
+  player.can_save = false
+  screen = player.press("ur")
+  expect screen.contains("Not saved") and screen.contains("Grand Avenue: 12 turns to redo")
+  for who in Performer.all { expect screen.contains("{who.title} {who.height}m") }
+  expect screen.contains("Ring +25") and screen.contains("Guard +40")
+  expect screen.replace("Not saved", "").words().list() == before.words().list()
+  expect not screen.contains("…")
+
+  menu = player.press("q")
+  expect menu.contains("Not saved") and menu.contains(menu_keys)
+  expect menu.contains("190 points in 44 turns  16 turns in, 12 waiting")
 }

@@ -3,6 +3,8 @@ import ./parade { Parade, Scene }
 import ./route { Route }
 import ./turn { Order, Refusal }
 
+pub const not_saved = "Not saved"
+
 pub fn refusal(reason: Refusal) -> Text {
   match reason {
     :blocked(who) => "{who.title}'s way is blocked."
