@@ -28,6 +28,8 @@ pub data App {
   // The route where a turn was last played, taken back or redone.
   last_walked: Size = 0,
   saving: Saving = :done,
+  // The name under which a damaged save was kept, as this sitting began.
+  damaged_copy: Text? = none,
   screen: Screen = :menu,
   shows_help: Bool = false,
   // The player has asked for the chosen route's best parade, and it has none.

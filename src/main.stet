@@ -4,10 +4,12 @@
 import cli
 import io
 import screen_io { ScreenIo }
+import system
 import terminal
 import extra/term_ui as ui
 import ./app { App }
 import ./carnival
+import ./save_folder { AlreadyRunning, Hold, Holding, NotSaved, SaveFolder }
 import ./view
 
 // Stilts Under the Banners: lead a troupe of stilt dancers down a street of low banners.
@@ -17,13 +19,16 @@ data Options is cli.Cli {}
 const time_to_stop = 5s
 
 // Takes over the terminal, runs the view until it ends, and then puts the terminal back.
-fn run_on_screen(edit state: App) -> ui.Ending {
+fn run_on_screen(edit state: App, edit folder: SaveFolder) -> ui.Ending {
   // The game has no use for the mouse or Alt, and a key that quickly follows Esc is a key of its
   // own.
   options = ui.Options { uses_mouse: false, uses_alt: false }
   (ending, received) = terminal.full_screen(time_to_stop, screen => with ScreenIo = screen.io() {
+    // Loading waits for the terminal, so that a damaged save isn't moved with no menu to say so.
+    state = folder.load(carnival.routes)
     ui.run(edit state, options, (edit draft, edit provider) => with ui.View = edit provider {
       view.show(edit draft)
+      if draft.saving is :due { save_change(edit draft, folder) }
     })
   })
 
@@ -32,15 +37,34 @@ fn run_on_screen(edit state: App) -> ui.Ending {
   ending
 }
 
-fn main() -> u8 {
-  _ = cli.read<Options>("stilts") catch e { return cli.report(e) }
-  var state = App(carnival.routes)
-  ending = run_on_screen(edit state) catch e {
-    return io.report(1, "stilts: can't use the terminal: {e}")
+fn save_change(edit state: App, folder: SaveFolder) {
+  state.saving = :done
+  folder.save(state) catch NotSaved(_) { state.saving = :failed }
+}
+
+fn play() -> u8 {
+  var folder = SaveFolder.open() catch AlreadyRunning(_) {
+    return io.report(1, "stilts: the game is already running")
   }
 
-  match ending {
-    :quit => 0
-    :interrupted => 130  // as a shell reports Ctrl-C
+  var state = App(carnival.routes)
+  exit_code = exit_code_for(run_on_screen(edit state, edit folder)) catch e {
+    io.report(1, "stilts: can't use the terminal: {e}")
   }
+
+  if state.is_unsaved() {
+    folder.save(state) catch e { Log.line("stilts: not saved: {system.unquoted_line(e.why)}") }
+  }
+
+  exit_code
+}
+
+table exit_code_for(ending: ui.Ending) -> u8 {
+  :quit        => 0
+  :interrupted => 130  // as a shell reports Ctrl-C
+}
+
+pub fn main() -> u8 {
+  _ = cli.read<Options>("stilts") catch e { return cli.report(e) }
+  with Holding = Hold() { play() }
 }

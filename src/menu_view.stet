@@ -16,7 +16,8 @@ pub fn show(edit state: App) {
   if ui.is_pressed(:char('q')) { ui.quit() }
 
   walk = state.entries[state.chosen].game.parade
-  ui.column(height: :fill, gap: 1, padding: (0, 1), () => {
+  ui.label("")
+  ui.column(height: :fill, gap: 1, () => {
     ui.label(
       "Stilts Under the Banners",
       style: Style { ..palette.gold, bold: true },
@@ -28,6 +29,10 @@ pub fn show(edit state: App) {
 
     ui.with_size((columns, _) => route_lines(state, columns))
   })
+
+  if state.damaged_copy is some(name) {
+    ui.label("The save was damaged, so it was kept as {name}.", style: palette.bad, align: :center)
+  }
 
   if state.says_no_best {
     ui.label("{walk.route.name} has no finished parade yet.", style: palette.gold, align: :center)

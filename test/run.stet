@@ -29,6 +29,7 @@ fn main() {
     rows: 24,
     columns: 80,
     input_permit: exec.any_input(),
+    settings: [exec.EnvVar { name: "XDG_STATE_HOME", value: "state" }],
   }
 
   :started(child) = exec.start(program, options) else panic("it didn't start")

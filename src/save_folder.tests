@@ -1,0 +1,288 @@
+// These tests run copies of the whole program on a simulated machine.
+import unix
+import extra/tui
+import server/scenarios {
+  HostProcess, becomes_true, main_host, read_file, set_disk_fault, start_command, write_file,
+}
+import ./main
+
+with scenarios
+
+const up = "\x1b[A"
+const down = "\x1b[B"
+const right = "\x1b[C"
+const left = "\x1b[D"
+const five_turns = "f\rd \rf\rf\rf\r"
+const six_turns = "{five_turns}.{right}\r"
+const last_six = "d \r{right}{up}\r d\rf\rf\rf\r"
+const save_file = "state/stilts/save.json"
+
+fn solution(detours: Size = 0) -> Text {
+  "{six_turns}{"{left}{left}\rf\r".repeat(detours)}f\rf\rf\r{last_six}"
+}
+
+fn on_a_machine(scene: fn()) {
+  scenarios.run(main.main, autostart: false, settings: ["XDG_STATE_HOME=state"], scene)
+}
+
+type Running { process: HostProcess }
+
+fn launch() -> Running { Running { process: start_command("", has_terminal: true) } }
+
+fn Running.screen(self) -> Text {
+  var pane = tui.Pane.new(80, 24, 0)
+  _ = pane.push(@process.terminal_output().bytes)
+  pane.frame(0).text()
+}
+
+// Types the keys, and returns the screen once there's been time to save them, but not for a beat.
+fn Running.press(self, keys: Str) -> Text {
+  @process.type_text(keys)
+  scenarios.wait(450ms)
+  @screen()
+}
+
+fn start_game() -> Running {
+  game = launch()
+  expect becomes_true(1s, () => game.screen().contains("q quit"))
+  game
+}
+
+// Goes back to the menu if need be, and quits. Returns what was printed after the screen closed.
+fn Running.quit(self) -> Text {
+  @process.type_text(if @screen().contains("q quit") { "q" } else { "qq" })
+  expect @process.wait_for_exit(1s) == 0
+  @screen().trim()
+}
+
+// Plays these keys on the chosen route, in a sitting of their own. Returns the screen after them.
+fn sitting(keys: Str) -> Text {
+  game = start_game()
+  screen = game.press("\r{keys}")
+  expect game.quit() == ""
+  screen
+}
+
+// Returns the menu's line that has this text, with single spaces.
+fn line_with(menu: Str, text: Str) -> Text {
+  line = menu.lines().first_where(line => line.contains(text)) else panic("no line has {text}")
+  line.words().list().join(" ")
+}
+
+// Returns the line that the menu points at in a new sitting.
+fn opening_line() -> Text {
+  game = start_game()
+  line = line_with(game.screen(), "▶")
+  _ = game.quit()
+  line
+}
+
+test "played and waiting turns outlast quitting, and orders don't" {
+  on_a_machine(() => {
+    _ = sitting("{six_turns}uu{right}")
+    expect opening_line() == "▶ Ribbon Lane 2 dancers ☆☆☆ 4 turns in, 2 waiting"
+
+    game = start_game()
+    resumed = game.press("\r")
+    for text in ["Turns 4,", "Points 0 of", "┇", "Bea 4m  stand"] { expect resumed.contains(text) }
+    redone = game.press("rr")
+    expect redone.contains("Turns 6,") and redone.contains("Points 30 of")
+    undone = game.press("uuuu")
+    for text in ["Turns 2,", "Bea is under a 2m banner", "duck here, held by Gus"] {
+      expect undone.contains(text)
+    }
+
+    _ = game.quit()
+  })
+}
+
+test "a kill, Ctrl-C or a closed window loses nothing that was shown" {
+  on_a_machine(() => {
+    game = start_game()
+    expect game.press("\r{six_turns}Rq{down}\rf\r").contains("Turns 1,")
+    signal: unix.SignalKind? = each(:kill, :hup, :term, none)
+    if signal is some(kind) { game.process.signal(kind) } else { game.process.type_text("\x03") }
+
+    next = start_game()
+    expect line_with(next.screen(), "▶") == "▶ Bakers' Row 3 dancers ☆☆☆ 1 turn in"
+    expect line_with(next.screen(), "Ribbon") == "Ribbon Lane 2 dancers ☆☆☆ 0 turns in, 6 waiting"
+    _ = next.quit()
+  })
+}
+
+test "the best parade is judged against earlier sittings" {
+  on_a_machine(() => {
+    without_pair = "{five_turns}f\rf\r.{right}\rf\r{last_six}"
+    for (keys, verdict, is_new_best, best) in [
+      (copy without_pair, "★☆☆  20 of 30 points in 15", true, "★☆☆ 20 points in 15 turns"),
+      (solution(3), "★★☆  30 of 30 points in 21", true, "★★☆ 30 points in 21 turns"),
+      (solution(1), "★★★  30 of 30 points in 17", true, "★★★ 30 points in 17 turns"),
+      (copy without_pair, "★☆☆  20 of 30 points in 15", false, "★★★ 30 points in 17 turns"),
+    ] {
+      replay = sitting(keys)
+      expect replay.contains(verdict) and replay.contains("New best") == is_new_best
+      expect opening_line() == "▶ Ribbon Lane 2 dancers {best}"
+    }
+  })
+}
+
+test "a finish outlasts a kill as its replay begins, and b replays it" {
+  on_a_machine(() => {
+    first = start_game()
+    expect first.press("\r{solution()}").contains("Here comes the parade!")
+    first.process.signal(:kill)
+
+    game = start_game()
+    best = "▶ Ribbon Lane 2 dancers ★★★ 30 points in 15 turns"
+    expect line_with(game.screen(), "▶") == best
+    tie = game.press("\r{five_turns}f\r.{right}\rf\rf\r{last_six}")
+    expect tie.contains("30 of 30 points in 15 turns.") and not tie.contains("New best")
+    sixth = game.press("q{up}\rf\rqb{right.repeat(6)}")
+    expect sixth.contains("Turns 6,") and sixth.contains("The judges applaud! Pair +10")
+    expect not game.press(right).contains("applaud")
+    expect line_with(game.press("q"), "▶") == "{best} 1 turn in"
+
+    saved = read_file(save_file)
+    menu = game.press("{down}v{right.repeat(23)}\rb")
+    expect line_with(menu, "▶") == "▶ Bakers' Row 3 dancers ☆☆☆"
+    expect menu.contains("no finished parade")
+    expect game.quit() == "" and read_file(save_file) == saved
+  })
+}
+
+test "each damaged save is kept under a name of its own, which the menu gives" {
+  on_a_machine(() => {
+    _ = sitting(six_turns)
+    whole = read_file(save_file) else panic("there's no save")
+    too_tall = whole.replace(`[{"duck":"ahead"},"arm"]`, `[{"step":"ahead"},{"step":"ahead"}]`)
+    damaged: List<Text> = [whole[..whole.size / 2], "junk", too_tall, ""]
+    for at, contents in damaged {
+      write_file(save_file, contents)
+      game = start_game()
+      menu = game.screen()
+      expect menu.contains("damaged-{at + 1}.json") and not menu.contains("Not saved")
+      expect line_with(menu, "▶") == "▶ Ribbon Lane 2 dancers ☆☆☆"
+      _ = game.press("\rf\r")
+      _ = game.quit()
+      expect opening_line() == "▶ Ribbon Lane 2 dancers ☆☆☆ 1 turn in"
+    }
+
+    for at, contents in damaged {
+      expect read_file("state/stilts/damaged-{at + 1}.json") == contents
+    }
+  })
+}
+
+test "with no terminal, a damaged save is left for a sitting that can name it" {
+  on_a_machine(() => {
+    write_file(save_file, "junk")
+    expect scenarios.run_command("").exit_code == 1 and read_file(save_file) == "junk"
+  })
+}
+
+// Returns a game whose first turn is saved, and whose second isn't, since the disk is failing.
+fn with_a_turn_unsaved() -> Running {
+  game = start_game()
+  expect not game.press("\rf\r").contains("Not saved")
+  set_disk_fault(each(:full, :error))
+  screen = game.press("d \r")
+  expect screen.contains("Turns 2,") and screen.contains("Not saved")
+  game
+}
+
+test "the next save that works has everything, and the warning goes" {
+  on_a_machine(() => {
+    game = with_a_turn_unsaved()
+    set_disk_fault(:ok)
+    expect not game.press("f\r").contains("Not saved")
+    game.process.signal(:kill)
+    expect opening_line().ends_with("3 turns in")
+  })
+}
+
+test "every way of quitting tries the save again" {
+  on_a_machine(() => {
+    game = with_a_turn_unsaved()
+    set_disk_fault(:ok)
+    keys = each("qq", "\x03", "")
+    if keys == "" { game.process.signal(each(:hup, :term)) } else { game.process.type_text(keys) }
+    expect game.process.wait_for_exit(1s) is not none
+    expect opening_line().ends_with("2 turns in")
+  })
+}
+
+test "if the last try fails, it says why, and the exit code is as usual" {
+  on_a_machine(() => {
+    game = with_a_turn_unsaved()
+    (keys, exit_code) = each(("qq", 0), ("\x03", 130))
+    game.process.type_text(keys)
+    expect game.process.wait_for_exit(1s) == exit_code
+    expect game.screen().contains("stilts: not saved: state/stilts/save.json: ")
+    set_disk_fault(:ok)
+    expect opening_line().ends_with("1 turn in")
+  })
+}
+
+test "with neither variable, the game plays and says Not saved" {
+  variables: List<Str> = each([], ["XDG_STATE_HOME=", "HOME="])
+  scenarios.run(main.main, autostart: false, settings: variables, () => {
+    game = start_game()
+    expect game.screen().contains("Not saved")
+    screen = game.press("\rf\r")
+    expect screen.contains("Turns 1,") and screen.contains("Not saved")
+    expect game.quit() == "stilts: not saved: neither XDG_STATE_HOME nor HOME is set"
+  })
+}
+
+test "the save is under XDG_STATE_HOME, or under HOME if that's unset or empty" {
+  (variable, folder) = each(
+    ("XDG_STATE_HOME=/var/state", "/var/state"),
+    ("XDG_STATE_HOME=", "/home/bea/.local/state"),
+    ("OTHER=", "/home/bea/.local/state"),
+  )
+  scenarios.run(main.main, autostart: false, settings: ["HOME=/home/bea", variable], () => {
+    _ = sitting("f\r")
+    expect main_host().edit_disk(disk => disk.files.keys()) == ["{folder}/stilts/save.json"]
+  })
+}
+
+test "a save that can't be opened or set aside is never written over" {
+  on_a_machine(() => {
+    write_file(save_file, "junk")
+    denied = each(save_file, "state/stilts/damaged-1.json")
+    main_host().edit_disk(disk => disk.denied = [denied])
+    game = start_game()
+    expect game.screen().contains("Not saved") and not game.screen().contains("damaged")
+
+    main_host().edit_disk(disk => disk.denied = [])
+    screen = game.press("\rf\r")
+    expect screen.contains("Turns 1,") and screen.contains("Not saved")
+    expect game.quit().starts_with("stilts: not saved: ")
+    expect main_host().edit_disk(disk => disk.files.size) == 1 and read_file(save_file) == "junk"
+  })
+}
+
+test "a second copy is turned away, and the first plays on" {
+  on_a_machine(() => {
+    first = start_game()
+    _ = first.press("\rf\r")
+    before = main_host().edit_disk(disk => copy disk.files)
+    second = launch()
+    expect second.process.wait_for_exit(1s) == 1
+    expect second.screen().trim() == "stilts: the game is already running"
+    expect main_host().edit_disk(disk => copy disk.files) == before
+
+    expect not first.press("d \r").contains("Not saved")
+    _ = first.quit()
+    expect opening_line().ends_with("2 turns in")
+  })
+}
+
+test "of three copies that start together, just one runs" {
+  on_a_machine(() => {
+    copies = List.filled_by(3, _ => launch())
+    scenarios.wait(2s)
+    expect copies.count(game => game.process.exit_code() == 1) == 2
+    expect copies.count(game => game.screen().contains("q quit")) == 1
+  })
+}
