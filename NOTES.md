@@ -28,7 +28,8 @@ None.
 13. A route's best parade never gets worse through play, and its stars never fall.
 14. Every turn that's played, taken back or redone, and every finish, is saved before the screen shows
     it, or else the screen says "Not saved". There's never half a save.
-15. A save that the game hasn't loaded is never written over, and nor is a damaged one that it kept.
+15. The game never writes over a save that it couldn't open or set aside, a damaged one that it kept, or
+    one that another copy has made since it started.
 
 ## Other rules
 - An arm reaches the eight squares around it, and has to reach the square where the duck ends.
@@ -78,7 +79,8 @@ None.
   last try fails, standard error says why.
 - If there's a save that can't be opened or set aside, or neither variable gives a folder, the whole
   sitting is "Not saved".
-- A folder that can't be made at the start, or is removed during play, is made at the next change that
-  can. If some other save has appeared there by then, it's left alone, and the game is "Not saved".
+- If the folder can't be made at the start, the game says "Not saved" at once. Each change tries to make
+  it, as it does if the folder is removed during play. If some other save has appeared there by then, that
+  one is left alone, and this copy is "Not saved".
 - The exit code is 0 after `q` and 130 after Ctrl-C, saved or not. It's 1 if there's no terminal, or if
   another copy is running on the same folder.

@@ -11,54 +11,90 @@ pub type SaveFolder = at(Path) | unusable(why: Text)
 pub data AlreadyRunning {}
 pub data NotSaved { why: Text }
 
-// The view saves from a task of its own, so it reaches the lock through a port.
-pub shared port Holding = Hold { keep }
+// The view saves from a task of its own, so it reaches the hold through a port.
+pub shared port Holding = Hold { keep, is_on, remember, knows }
 
-pub type Hold { lock: io.Lock? }
+// `contents` is what this copy last read from the save, or wrote to it.
+pub type Hold { lock: io.Lock? = none, folder: io.Stat? = none, contents: List<u8>? = none }
 
-pub fn Hold.new() -> Hold { Hold { lock: none } }
+pub fn Hold.new() -> Hold { Hold {} }
 
-pub fn Hold.keep(edit self, take lock: io.Lock) { @lock = lock }
+pub fn Hold.keep(edit self, take lock: io.Lock, folder: io.Stat?) {
+  @lock = lock
+  @folder = folder
+}
+
+pub fn Hold.is_on(self, folder: io.Stat) -> Bool {
+  @folder is some(held) and held.is_same_file(folder)
+}
+
+pub fn Hold.remember(edit self, take contents: List<u8>) { @contents = contents }
+
+pub fn Hold.knows(self, contents: [u8]) -> Bool { @contents is some(known) and known == contents }
 
 // A copy that has just been killed may take a moment to let go.
 const time_to_let_go = 500ms
 
-// Finds the folder and takes hold of it, or fails with `AlreadyRunning`.
+// Finds the folder and takes hold of it if it can. Fails with `AlreadyRunning` if another copy has.
 pub fn SaveFolder.open() -> SaveFolder {
-  found = (settings.path("XDG_STATE_HOME/stilts")
-      else settings.path("HOME/.local/state/stilts")) catch e {
-    return :unusable("{e}")
-  }
-
+  found = find_folder() catch e { return :unusable("{e}") }
   path = found else return :unusable("neither XDG_STATE_HOME nor HOME is set")
-  take_hold(path) catch e {
+
+  // Any other trouble is met again by the next save, which reports it.
+  Holding.keep(lock_folder(path, time_to_let_go), io.stat(path)) catch e {
     if e.reason is :busy { fail AlreadyRunning {} }
-    return :unusable(e.unquoted())
   }
 
   :at(path)
 }
 
-fn take_hold(path: Path) {
+fn find_folder() -> Path? {
+  settings.path("XDG_STATE_HOME/stilts") else settings.path("HOME/.local/state/stilts")
+}
+
+fn lock_folder(path: Path, wait: Duration) -> io.Lock {
   if not io.exists(path) { io.make_folders(path) }
-  Holding.keep(io.lock("{path}/", time_to_let_go))
+  io.lock("{path}/", wait)
+}
+
+fn is_held(path: Path) -> Bool { io.stat(path) is some(folder) and Holding.is_on(folder) }
+
+// The folder may have been out of reach at the start, or replaced since. Another copy could have
+// saved in it meanwhile, so it's only taken if it has no save that this one doesn't know.
+fn ensure_hold(path: Path) {
+  if is_held(path) { return }
+  lock = lock_folder(path, 0s)
+  if read_save(path) is some(contents) and not Holding.knows(contents) {
+    fail io.error(save_in(path), :changed)
+  }
+
+  Holding.keep(lock, io.stat(path))
 }
 
 fn save_in(path: Path) -> Path { "{path}/save.json" }
+
+fn read_save(path: Path) -> List<u8>? {
+  io.read(save_in(path)) catch io.Error { reason: :missing | :not_folder, .. } { none }
+}
 
 // Returns the saved sitting, or a new one. A save that's in the way makes the folder unusable.
 pub fn SaveFolder.load(edit self, routes: [Route]) -> App {
   unsaved = App { ..App(routes), saving: :failed }
   :at(path) = self else return unsaved
-  load_from(path, routes) catch e {
+  {
+    saving: app.Saving = if is_held(path) { :done } else { :failed }
+    App { ..load_from(path, routes), saving }
+  } catch e {
     self = :unusable(e.unquoted())
     unsaved
   }
 }
 
 fn load_from(path: Path, routes: [Route]) -> App {
-  contents = io.read(save_in(path)) catch io.Error { reason: :missing, .. } { return App(routes) }
+  contents = read_save(path) else return App(routes)
+  Holding.remember(contents)
   save.decode(contents, routes) catch save.Damaged(_) {
+    ensure_hold(path)
     App { ..App(routes), damaged_copy: set_aside(path) }
   }
 }
@@ -80,9 +116,14 @@ fn set_aside(path: Path) -> Text {
 // Replaces the save as a whole, or fails with `NotSaved`.
 pub fn SaveFolder.save(self, state: App) {
   match self {
-    :at(path) => io.save(save_in(path), save.encode(state)) catch e {
-      fail NotSaved { why: e.unquoted() }
-    }
+    :at(path) => save_to(path, state) catch e { fail NotSaved { why: e.unquoted() } }
     :unusable(why) => fail NotSaved { why }
   }
+}
+
+fn save_to(path: Path, state: App) {
+  ensure_hold(path)
+  contents = save.encode(state).into_bytes()
+  io.save(save_in(path), contents)
+  Holding.remember(contents)
 }

@@ -1,4 +1,5 @@
 // These tests run copies of the whole program on a simulated machine.
+import io
 import unix
 import extra/tui
 import server/scenarios {
@@ -284,5 +285,109 @@ test "of three copies that start together, just one runs" {
     scenarios.wait(2s)
     expect copies.count(game => game.process.exit_code() == 1) == 2
     expect copies.count(game => game.screen().contains("q quit")) == 1
+  })
+}
+
+// Returns a game with a turn that's unsaved, since a file was in the way of its folder.
+fn with_no_folder_at_first() -> Running {
+  write_file("state", "in the way")
+  game = start_game()
+  expect game.screen().contains("Not saved") and game.press("\rf\r").contains("Not saved")
+  scenarios.remove_file("state")
+  game
+}
+
+// Returns a game whose folder was removed after its first turn.
+fn with_its_folder_removed() -> Running {
+  game = start_game()
+  _ = game.press("\rf\r")
+  main_host().run_function(() => io.remove_tree("state"))
+  game
+}
+
+fn without_a_folder() -> Running {
+  if each(true, false) { with_no_folder_at_first() } else { with_its_folder_removed() }
+}
+
+test "a folder that's missing is made and held at the next change" {
+  on_a_machine(() => {
+    game = without_a_folder()
+    expect not game.press("d \r").contains("Not saved")
+    expect launch().process.wait_for_exit(1s) == 1
+    game.process.signal(:kill)
+    expect opening_line().ends_with("2 turns in")
+  })
+}
+
+test "a copy that had no folder doesn't write over what another has saved meanwhile" {
+  on_a_machine(() => {
+    game = without_a_folder()
+    other = start_game()
+    _ = other.press("{down}\rf\r")
+    expect game.press("d \r").contains("Not saved")
+    _ = other.quit()
+    expect game.press("f\r").contains("Not saved")
+    expect opening_line() == "▶ Bakers' Row 3 dancers ☆☆☆ 1 turn in"
+    expect game.quit().starts_with("stilts: not saved: ")
+    expect opening_line() == "▶ Bakers' Row 3 dancers ☆☆☆ 1 turn in"
+  })
+}
+
+test "saving goes on in a folder that's put back from a copy" {
+  on_a_machine(() => {
+    game = start_game()
+    _ = game.press("\rf\r")
+    backup = read_file(save_file) else panic("there's no save")
+    main_host().run_function(() => io.remove_tree("state"))
+    write_file(save_file, backup)
+    expect not game.press("d \r").contains("Not saved")
+    _ = game.quit()
+    expect opening_line().ends_with("2 turns in")
+  })
+}
+
+test "whatever fails, a turn that's shown with no warning is saved, and no save is damaged" {
+  on_a_machine(() => {
+    _ = sitting("f\r")
+    game = start_game()
+    _ = game.press("\r")
+    screen = simulate(() => game.press("d \r"))
+    game.process.signal(:kill)
+
+    line = opening_line()
+    is_promised = screen.contains("Turns 2,") and not screen.contains("Not saved")
+    expect line.ends_with("2 turns in") or (line.ends_with("1 turn in") and not is_promised)
+  })
+}
+
+test "whatever fails as a damaged save is set aside, its bytes are kept" {
+  on_a_machine(() => {
+    main_host().run_function(() => {
+      io.make_folders("state/stilts")
+      io.save("state/stilts/save.json", "junk")
+    })
+
+    game = simulate(() => {
+      started = launch()
+      scenarios.wait(100ms)
+      _ = started.press("\rf\r")
+      started
+    })
+
+    game.process.signal(:kill)
+    expect read_file(save_file) == "junk" or read_file("state/stilts/damaged-1.json") == "junk"
+  })
+}
+
+test "on a slow disk, the screen waits for the save" {
+  on_a_machine(() => {
+    game = start_game()
+    _ = game.press("\r")
+    set_disk_fault(:slow(2s))
+    expect game.press("f\r").contains("Turns 0,")
+    expect becomes_true(10s, () => game.screen().contains("Turns 1,"))
+    game.process.signal(:kill)
+    set_disk_fault(:ok)
+    expect opening_line().ends_with("1 turn in")
   })
 }
