@@ -74,7 +74,12 @@ fn ensure_hold(path: Path) {
 fn save_in(path: Path) -> Path { "{path}/save.json" }
 
 fn read_save(path: Path) -> List<u8>? {
-  io.read(save_in(path)) catch io.Error { reason: :missing | :not_folder, .. } { none }
+  file = save_in(path)
+  found = try io.stat(file)
+
+  // Reading a pipe would wait forever.
+  if found.kind is not :file | :folder { fail io.error(file, :not_file) }
+  io.read(file)
 }
 
 // Returns the saved sitting, or a new one. A save that's in the way makes the folder unusable.

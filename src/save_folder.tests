@@ -1,4 +1,5 @@
 // These tests run copies of the whole program on a simulated machine.
+import file_details
 import io
 import unix
 import extra/tui
@@ -389,5 +390,20 @@ test "on a slow disk, the screen waits for the save" {
     game.process.signal(:kill)
     set_disk_fault(:ok)
     expect opening_line().ends_with("1 turn in")
+  })
+}
+
+test "a pipe or a folder in the save's place is a save that can't be opened" {
+  on_a_machine(() => {
+    is_pipe = each(true, false)
+    main_host().run_function(() => {
+      place: Path = "state/stilts/save.json"
+      io.make_folders("state/stilts")
+      if is_pipe { file_details.make_pipe(place, 0o600) } else { io.make_folders(place) }
+    })
+
+    game = start_game()
+    expect game.press("\rf\r").contains("Not saved")
+    expect game.quit().contains(if is_pipe { "it's a pipe" } else { "it's a folder" })
   })
 }
