@@ -15,6 +15,12 @@ pub type Screen =
 // copies the whole app at every key.
 pub data Entry { game: Game, best: Frozen<Parade>? = none }
 
+// The entry's parades are on this route, and its best one is finished.
+pub spec fn is_on(entry: Entry, route: Route) -> Bool {
+  identical(entry.game.parade.route, route)
+    and if entry.best is some(best) { identical(best.route, route) and best.is_finished() }
+}
+
 pub fn Entry.stars(self) -> Size {
   if @best is some(best) { best.stars() } else { 0 }
 }
@@ -111,6 +117,15 @@ pub fn App.replay_if_finished(edit self) {
       and is_fresh(game)
   } else {
     identical(self, old self)
+  }
+
+  // The best parade never gets worse, and the stars never fall.
+  claim if before.best is some(earlier) {
+    @entries[@chosen].best is some(best) and is_as_good(best, earlier)
+  }
+
+  claim if is_on(before, walked.route) {
+    is_on(@entries[@chosen], walked.route) and @entries[@chosen].stars() >= before.stars()
   }
 
   edit entry = @entries[@chosen]

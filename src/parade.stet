@@ -34,6 +34,7 @@ spec fn follows(route: Route, before: Scene, after: Scene) -> Bool {
   nobody_jumps(before.troupe.dancers, after.troupe.dancers)
     and nobody_swaps(before.troupe.dancers, after.troupe.dancers)
     and every dancer in after.troupe.dancers { turn.has_room(dancer, route.street) }
+    and is_behind_the_ropes(route, before.awards, after.troupe.dancers)
     and is_judged(route.stands, after.troupe.dancers, before.awards, after.awards)
 }
 
@@ -83,6 +84,13 @@ pub spec fn has_undone(before: Parade, after: Parade) -> Bool {
   identical(after.history, before.history) and after.turns() == max(before.turns() - 1, 0)
 }
 
+// The parade's history begins with these turns.
+pub spec fn has_orders(parade: Parade, turns: [List<Order>]) -> Bool {
+  turns.size < parade.history.size and every at in 0..turns.size {
+    all_obeyed(parade.history[at].troupe.dancers, turns[at], parade.history[at + 1].troupe.dancers)
+  }
+}
+
 pub fn Parade.new(take route: Route) -> Parade {
   claim result.history.size == 1 and result.history[0].awards.is_empty()
   claim identical(result.route, old route)
@@ -126,10 +134,15 @@ pub fn Parade.turns_waiting(self) -> Size {
 
 // Returns the orders of every turn, including those that are waiting.
 pub fn Parade.orders(self) -> List<List<Order>> {
+  claim has_orders(self, result) and result.size == @history.size - 1
+
   List.filled_by(@history.size - 1, at => orders_between(@history[at], @history[at + 1]))
 }
 
 fn orders_between(before: Scene, after: Scene) -> List<Order> {
+  proved require nobody_jumps(before.troupe.dancers, after.troupe.dancers)
+  claim all_obeyed(before.troupe.dancers, result, after.troupe.dancers)
+
   List.filled_by(
     before.troupe.dancers.size,
     at => turn.order_between(before.troupe.dancers[at], after.troupe.dancers[at]),
@@ -240,4 +253,23 @@ pub fn Parade.beats(self, other: Parade) -> Bool {
 pub spec fn is_as_good(parade: Parade, other: Parade) -> Bool {
   parade.points() >= other.points()
     and (parade.points() > other.points() or parade.turns() <= other.turns())
+}
+
+// Up to the turn `last`, the parades have the same places, poses and awards, and so points and
+// ropes.
+pub spec fn agree_until(last: Int, parade: Parade, other: Parade) -> Bool {
+  last < min(parade.history.size, other.history.size) and every at in 0..=last {
+    parade.history[at].troupe.dancers == other.history[at].troupe.dancers and every award: Award {
+      parade.history[at].awards.has(award) == other.history[at].awards.has(award)
+    }
+  }
+}
+
+pub proof fn orders_decide_the_walk(turns: [List<Order>], parade: Parade, other: Parade) {
+  require identical(parade.route, other.route), has_orders(parade, turns), has_orders(other, turns)
+  claim agree_until(turns.size, parade, other)
+
+  if turns.size > 0 {
+    orders_decide_the_walk(turns[..turns.size - 1], parade, other)
+  }
 }
