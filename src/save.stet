@@ -144,8 +144,6 @@ pub proof fn routes_come_back(state: App, routes: [Route], loaded: App, at: Size
   claim loaded.chosen == state.last_walked and is_the_same(state.entries[at], loaded.entries[at])
 
   save = save_of(state)
-  prove json.spells(encode(state), save)
-  prove records(save, loaded)
   one_description_fits_one_entry(save.routes[at], routes[at], state.entries[at], loaded.entries[at])
 }
 
@@ -162,6 +160,8 @@ proof fn one_description_fits_one_entry(
   claim is_the_same(entry, other)
 
   orders_decide_the_walk(progress.played + progress.waiting, entry.game.parade, other.game.parade)
+
+  // The same goes for the best parade.
   if (progress.best, entry.best, other.best) is (some(turns), some(best), some(kept)) {
     orders_decide_the_walk(turns, best, kept)
   }
