@@ -1,4 +1,5 @@
-// Types into the built program, PROGRAM, on a terminal of its own, and plays the first route.
+// Types into the built program, PROGRAM, on a terminal of its own, and plays the first route over
+// two sittings.
 import exec
 import net
 import settings
@@ -21,18 +22,38 @@ fn resize(terminal: net.Conn, columns: Int) {
   if Exec.resize(terminal, 24, columns) is not :done { panic("its window couldn't be resized") }
 }
 
-fn main() {
+// Starts a copy that keeps its saves under `folder`.
+fn start(folder: Setting) -> exec.Child {
   program = settings.program("PROGRAM") else panic("PROGRAM isn't set")
   options = exec.Start {
     input: :terminal,
     output: :terminal,
+    error: :terminal,
     rows: 24,
     columns: 80,
     input_permit: exec.any_input(),
-    settings: [exec.EnvVar { name: "XDG_STATE_HOME", value: "state" }],
+    settings: [exec.EnvVar { name: "XDG_STATE_HOME", value: folder }],
   }
 
   :started(child) = exec.start(program, options) else panic("it didn't start")
+  child
+}
+
+fn expect_exit(child: exec.Child, terminal: net.Conn, exit_code: Int) {
+  // Read to the end, since it can't end while the terminal's buffer is full.
+  while tasks.limit_waits(10s, () => terminal.next()) is not none {}
+  if not (exec.wait_for_end(child) is :exited(code) and code == exit_code) {
+    panic("it didn't exit with {exit_code}")
+  }
+}
+
+fn main() {
+  pace_until_killed()
+  resume_and_finish()
+}
+
+fn pace_until_killed() {
+  child = start("state")
   terminal = Exec.stream(child, :input) else panic("it has no terminal")
   var screen = tui.Pane.new(80, 24, 0)
   wait_for(terminal, edit screen, "Stilts Under the Banners")
@@ -45,8 +66,34 @@ fn main() {
     wait_for(terminal, edit screen, "Turns {round * 20},")
   }
 
+  check_second_copies()
   terminal.add("R".bytes)
   wait_for(terminal, edit screen, "1,000 turns to redo")
+  _ = Exec.signal(child, :kill, false)
+}
+
+fn check_second_copies() {
+  refused = start("state")
+  refused_terminal = Exec.stream(refused, :input) else panic("it has no terminal")
+  var refusal = tui.Pane.new(80, 24, 0)
+  wait_for(refused_terminal, edit refusal, "the game is already running")
+  expect_exit(refused, refused_terminal, 1)
+
+  child = start("elsewhere")
+  terminal = Exec.stream(child, :input) else panic("it has no terminal")
+  var screen = tui.Pane.new(80, 24, 0)
+  wait_for(terminal, edit screen, "q quit")
+  if screen.frame(0).text().contains("turns in") { panic("it has another folder's turns") }
+  terminal.add("q".bytes)
+  expect_exit(child, terminal, 0)
+}
+
+fn resume_and_finish() {
+  child = start("state")
+  terminal = Exec.stream(child, :input) else panic("it has no terminal")
+  var screen = tui.Pane.new(80, 24, 0)
+  wait_for(terminal, edit screen, "0 turns in, 1,000 waiting")
+  terminal.add("\r".bytes)
   for round in 1..=50 {
     terminal.add("r".repeat(20).bytes)
     wait_for(terminal, edit screen, "Turns {round * 20},")
@@ -70,8 +117,5 @@ fn main() {
   // The replay runs by itself.
   wait_for(terminal, edit screen, "Turns 2,")
   terminal.add("qq".bytes)
-
-  // Read to the end, since it can't end while the terminal's buffer is full.
-  while tasks.limit_waits(10s, () => terminal.next()) is not none {}
-  if not exec.wait_for_end(child) is :exited(0) { panic("it didn't end cleanly") }
+  expect_exit(child, terminal, 0)
 }
