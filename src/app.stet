@@ -44,8 +44,11 @@ pub data App {
 
 pub fn App.new(routes: [Route]) -> App {
   claim result.entries.size == routes.size and every at in 0..routes.size {
-    Entry { game, best } = result.entries[at]
-    identical(game.parade.route, routes[at]) and game.parade.turns() == 0 and best is none
+    entry = result.entries[at]
+    is_on(entry, routes[at])
+      and entry.game.parade.turns() == 0
+      and entry.best is none
+      and entry.stars() == 0
   }
 
   App { entries: routes.map(route => Entry { game: Game(route) }) }
@@ -125,7 +128,8 @@ pub fn App.replay_if_finished(edit self) {
   }
 
   claim if is_on(before, walked.route) {
-    is_on(@entries[@chosen], walked.route) and @entries[@chosen].stars() >= before.stars()
+    is_on(@entries[@chosen], walked.route)
+      and @entries[@chosen].stars() == max(before.stars(), walked.stars())
   }
 
   edit entry = @entries[@chosen]
