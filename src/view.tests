@@ -432,3 +432,17 @@ test "at 80 by 23, the warning hides nothing on Grand Avenue" {
   expect menu.contains("Not saved") and menu.contains(menu_keys)
   expect menu.contains("190 points in 44 turns  16 turns in, 12 waiting")
 }
+
+test "at 80 by 23, the menu has room for all of its notices at once" {
+  var player = Player((80, 23))
+  player.state.damaged_copy = "damaged-12.json"
+  player.can_save = false
+  menu = player.press("\rf\rqb")
+  expect menu.lines()[19..].map(line => line.trim()) == [
+    "The save was damaged, so it was kept as damaged-12.json.",
+    "Ribbon Lane has no finished parade yet.",
+    "Not saved",
+    menu_keys,
+  ]
+  expect menu.count("dancers") == 6 and not menu.contains("…")
+}
