@@ -7,7 +7,6 @@ show the judges their formations, and then watch the parade replayed.
     tmp/main
 
 It's made for a window of 80 by 24 or more, and asks for one if it has under 80 columns or 23 rows.
-It reads and saves no files, so stars last until you quit.
 
 ## How to play
 Give each dancer an order, and press Enter to move them all together.
@@ -35,9 +34,25 @@ Give each dancer an order, and press Enter to move them all together.
 | `R` | Take back every turn |
 | `r` | Redo a turn that was taken back. Such turns wait until you play another, and the top row counts them |
 | `?` | Show the rules |
-| `q` or Esc | Go back to the menu, where `q` quits and `v` shows a route's solution |
+| `q` or Esc | Go back to the menu, where `q` quits, `b` replays a route's best parade and `v` shows its solution |
 
 To get under the first banner, press Enter to start Ribbon Lane, and then `f`, Enter, `d`, Space, Enter.
+
+## Saves
+The game saves by itself at every turn that you play, take back or redo. Each route keeps its played
+turns, those waiting to be redone, and its best parade: the one with the most points, and then the
+fewest turns. A route's stars are those of its best parade.
+
+The save is `save.json`, in `$XDG_STATE_HOME/stilts`, or in `$HOME/.local/state/stilts` if that variable
+is unset or empty. The game writes nowhere else, and only one copy can run on that folder at a time.
+
+**To start over,** quit the game and delete `save.json`.
+
+- A damaged save is kept in the same folder as `damaged-1.json`, `damaged-2.json` and so on. The game
+  then starts afresh, and the menu gives the name.
+- "Not saved" means that your latest turns aren't on disk. You can play on, and the game tries again at
+  each turn and when you quit. If it still can't save, it then says why. If it couldn't open your save
+  at the start, it leaves that alone, and saves nothing until it's started again.
 
 ## What's proved
 These hold on any route, and not just the six.
@@ -66,14 +81,25 @@ These hold on any route, and not just the six.
 - Playing a turn keeps the turns before it, and forgets those that were waiting. An order, a refused move,
   an undo, a redo, a restart, going to the menu and choosing another route lose no turn.
 - A finished parade is handed to the replay as it stood. Its route goes back to the start with nothing to
-  redo, and keeps the better of its old and new stars.
+  redo. It becomes the route's best exactly when it's the first, has more points, or has as many in fewer
+  turns. So a finish never makes the best parade worse, or lowers the route's stars.
+- Watching the best parade hands it to the replay, and neither that nor leaving changes any route or
+  which one is chosen.
 - The replay starts at the beginning, goes one turn at a time in either direction, never reaches a turn
   that's waiting, can start again from the end, and never changes the parade. On each turn, it picks a
   dancer to follow who moved or changed pose, if anyone did.
-- Every route starts with no stars.
+- With no save, every route starts with no stars.
+- If a save that the game wrote loads, every route has the same played and waiting turns and the same best
+  parade, with the same places, poses, points and ropes on each turn. That it does load, and that each duck
+  has the same partner, are only tested.
+- Whatever a save contains, if it loads, each of its parades begins at its route's start and keeps the
+  rules above for moving, ropes and points, and each best parade is finished.
+- Loading a save's contents can't panic, except in the sums of squares' coordinates or in the recursion
+  that pairs dancers, which are only tested. Running out of memory isn't covered.
 
-The proofs stop at the methods of `Game`, `Replay` and `App` that the keys call, and say nothing about
-what's drawn. They cover calls that return, so they don't rule out a panic.
+The proofs stop at the methods of `Game`, `Replay` and `App` that the keys call, and at the text of a
+save. They say nothing about what's drawn, or about files. Apart from the last, they cover calls that
+return, so they don't rule out a panic.
 
 ## What's only tested
 - **The keys:** which method each one calls, which dancer or route it chooses, and that the game looks
@@ -86,6 +112,9 @@ what's drawn. They cover calls that return, so they don't rule out a panic.
   the tips and the page of rules.
 - **A small window:** that every screen gives way to the request, that keys and replays wait, and that
   all is as it was afterward.
+- **Saving:** that each change is saved before it's shown, where the menu then points, which saves count as
+  damaged, setting them aside, "Not saved", and keeping a second copy out. The whole program is run on a
+  simulated machine, where it's killed, loses power and has its disk fail in the middle of a save.
 - **The six routes:** reading their pictures, and that they can be won. Each route's solution is typed in
   key by key, and has to earn three stars and be replayed as it was played.
 
@@ -101,5 +130,6 @@ at least a point.
 | pairing, turn | Who holds whom, and the rules of a turn |
 | formation, judging, parade | Recognizing formations, the stands, and a parade's history |
 | game, replay, app | The orders being given, the replay's position, and the menu's state |
+| save, save_folder | A sitting as text, and the folder that keeps it |
 | view and the `_view` files | The screens and their keys |
 | board, curbside, palette, wording | The street from above and from the curb, its colors and its messages |
