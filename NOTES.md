@@ -1,7 +1,10 @@
 # Notes
 
 ## Open questions about the spec
-None.
+Should `t` be allowed to throw away a half-walked parade? Its ticket doesn't say what becomes of the turns
+that a route already has, and rule 10 says that they aren't lost. So for now `t` is refused where they
+differ from the replay's, and works everywhere else. If taking over should count as playing in their place,
+rule 10 has to say so, and one slip onto `t` could then lose a parade for good.
 
 ## Rules that must always hold
 1. Two dancers never share a square, and never swap squares.
@@ -26,10 +29,13 @@ None.
 12. Whatever a save contains, loading it never crashes the game, and never gives a position, points or
     stars that legal turns from the route's start don't earn.
 13. A route's best parade never gets worse through play, and its stars never fall.
-14. Every turn that's played, taken back or redone, and every finish, is saved before the screen shows
-    it, or else the screen says "Not saved". There's never half a save.
+14. Every turn that's played, taken back or redone, every takeover and every finish is saved before the
+    screen shows it, or else the screen says "Not saved". There's never half a save.
 15. The game never writes over a save that it couldn't open or set aside, a damaged one that it kept, or
     one that another copy has made since it started.
+16. A parade that's taken over is exactly the one that was on show, up to that turn: places, poses,
+    points, ropes and turns.
+17. Taking over never by itself earns a star or changes a best parade.
 
 ## Other rules
 - An arm reaches the eight squares around it, and has to reach the square where the duck ends.
@@ -52,6 +58,10 @@ None.
 - The game doesn't look for dead ends. None is known on the six routes, and undo would be the way out.
 - The parade ends as soon as the whole troupe is in the last two columns.
 - Enter leaves a replay only on its last turn. `q` and Esc leave it at any time.
+- Taking over drops any orders being given on that route, and chooses the first dancer.
+- `t` is refused if any of the route's own turns, played or waiting, differs from the replay's turn of
+  that number, up to the one on show. No route changes, and nothing is saved. The replay pauses, and says
+  why until Space or an arrow is pressed. Its keys still give `t`.
 - If the troupe is too spread out to show, the replay follows the first dancer who moved or changed
   pose on that turn.
 - The troupe's panel names the banner that the chosen dancer is under.
@@ -62,8 +72,8 @@ None.
   then leaves no row for the tip, or for the road under the dancers' feet in the replay.
 - Par is the length of the route's own solution, plus a quarter, rounded up.
 - Every route is open from the start.
-- The game opens on the menu, at the route where a turn was last played, taken back or redone, or else
-  at the first. Orders that weren't played aren't saved.
+- The game opens on the menu, at the route where a turn was last played, taken back or redone, or a replay
+  taken over (even on turn 0), or else at the first. Orders that weren't played aren't saved.
 - The best parade has the most points, and then the fewest turns. In a tie, the older stays. Watching
   the solution never counts.
 - The replay after a finish is of the parade just walked, and says "New best" if it became the best.
