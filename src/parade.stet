@@ -215,6 +215,22 @@ pub fn Parade.redo(edit self) {
   @position += 1
 }
 
+// Returns the parade as it stood after that many turns, with none of the later ones.
+pub fn Parade.up_to(self, turns: Size) -> Parade {
+  require turns <= @turns()
+
+  Parade { route: @route, history: @history[..turns + 1], position: turns }
+}
+
+// Returns a parade whose played turns are those of `shown`, with any of this one's that go on from
+// there waiting to be redone. Returns none if the two part ways sooner, as turns would be lost.
+pub fn Parade.taking_over(self, shown: Parade) -> Parade? {
+  common = min(@history.size, shown.scenes().size)
+  if @history[..common] != shown.scenes()[..common] { return none }
+  if common == @history.size { return shown.up_to(shown.turns()) }
+  Parade { ..self, position: shown.turns() }
+}
+
 pub fn Parade.is_finished(self) -> Bool {
   spec length = @route.street.length()
   claim result == every dancer in @now().troupe.dancers {

@@ -66,3 +66,34 @@ test "the troupe can always stay as it is" (turns: List<(Order, Order)>) {
     expect parade.preview(parade.now().troupe.holding_orders()) == parade.now()
   }
 }
+
+test "a parade up to a turn is as it stood then, with nothing to redo" {
+  var parade = past_the_banner()
+  parade.play([ahead, wait])
+  expect parade.up_to(0) == short_parade()
+  expect parade.up_to(4) == past_the_banner()
+  expect parade.up_to(5) == parade
+}
+
+test "a takeover along the same way keeps the later turns of the parade that it replaces" {
+  walked = each(0..=4)
+  var own = past_the_banner().up_to(walked)
+  for _ in 0..each(0..=walked) { own.undo() }
+  shown = past_the_banner().up_to(each(0..=4))
+  expect own.taking_over(shown) is some(taken)
+    and taken.scenes() == shown.scenes()
+    and taken.history == past_the_banner().history[..max(walked, shown.turns()) + 1]
+}
+
+test "a takeover can't replace a different turn, whether it's played or waiting" {
+  var own = past_the_banner(), shown = past_the_banner()
+  own.play([wait, ahead])
+  shown.play([ahead, wait])
+
+  // Meeting again afterward doesn't make them the same parade.
+  if each(false, true) { own.play([ahead, wait]) }
+  if each(false, true) { shown.play([wait, ahead]) }
+  if each(false, true) { own.restart() }
+  expect own.taking_over(shown) is none
+  expect own.taking_over(shown.up_to(4))?.history == own.history
+}
