@@ -31,7 +31,7 @@ pub type Saving = done | due | failed
 pub data App {
   entries: List<Entry>,
   chosen: Size = 0,
-  // The route where a turn was last played, taken back or redone.
+  // The route where a turn was last played, taken back or redone, or a replay taken over.
   last_walked: Size = 0,
   saving: Saving = :done,
   // The name under which a damaged save was kept, as this sitting began.
@@ -61,7 +61,7 @@ pub fn App.choose_next(edit self, offset: Int) {
   @says_no_best = false
 }
 
-// Notes that a turn was played, taken back or redone on the chosen route.
+// Notes that a turn was played, taken back or redone on the chosen route, or a replay taken over.
 pub fn App.note_change(edit self) {
   claim identical(self, App { ..old self, last_walked: old @chosen, saving: :due })
 
@@ -138,6 +138,19 @@ pub fn App.replay_if_finished(edit self) {
   if is_new_best { entry.best = Frozen.of(entry.game.parade) }
   @screen = :replay(Replay(entry.game.parade), is_new_best)
   entry.game = Game(entry.game.parade.route)
+}
+
+// Plays on from the replay's turn on show, unless that's the finish or the route would lose a turn.
+pub fn App.take_over(edit self) {
+  require @chosen < @entries.size
+
+  :replay(replay, _) | :best(replay) | :rehearsal(replay) = @screen else return
+  shown = replay.parade.up_to(replay.turn)
+  if shown.is_finished() { return }
+  taken = @entries[@chosen].game.parade.taking_over(shown) else return
+  @entries[@chosen].game = Game.resumed(taken)
+  @screen = :playing
+  @note_change()
 }
 
 // Goes back to the menu. After the replay that follows a finish, that offers the next route.

@@ -26,14 +26,14 @@ pub fn show(edit replay: Replay, title: Str, is_unsaved: Bool = false) {
   })
 
   ui.label(wording.verdict(replay.parade), style: Style { bold: true }, align: :center)
-  play_view.legend(
-    [
-      ("Space", if replay.is_playing { "pause" } else { "play" }),
-      ("←→", "turn by turn"),
-      (if replay.is_at_end() { "Enter" } else { "q" }, "go on"),
-    ],
-    is_unsaved,
-  )
+  play_view.legend(keys(replay), is_unsaved)
+}
+
+fn keys(replay: Replay) -> List<(Str, Str)> {
+  space = ("Space", if replay.is_playing { "pause" } else { "play" })
+  arrows = ("←→", "turn by turn")
+  if replay.is_at_end() { return [space, arrows, ("Enter", "go on")] }
+  [space, arrows, ("t", "take over"), ("q", "go on")]
 }
 
 // Names the figures that were earned on the turn that's showing.

@@ -95,8 +95,8 @@ test "a replay applauds each figure of every stand once" {
 
 test "the replay offers the keys that work, whether it's playing, paused or over" {
   var viewer = Viewer()
-  expect viewer.press("").contains("Space pause  ←→ turn by turn  q go on")
-  expect viewer.press(" ").contains("Space play  ←→ turn by turn  q go on")
+  expect viewer.press("").contains("Space pause  ←→ turn by turn  t take over  q go on")
+  expect viewer.press(" ").contains("Space play  ←→ turn by turn  t take over  q go on")
   expect viewer.press("\x1b[C".repeat(15)).contains("Space play  ←→ turn by turn  Enter go on")
 }
 

@@ -46,6 +46,8 @@ fn show_screen(edit state: App) {
     :rehearsal(replay) => replay_view.show(edit replay, "rehearsal", is_unsaved)
   }
 
+  if ui.is_pressed(:char('t')) { state.take_over() }
+
   // Enter waits for a replay's last turn, so that a move too many at the finish doesn't skip it.
   is_over =
     state.screen is :replay(replay, _) | :best(replay) | :rehearsal(replay) and replay.is_at_end()

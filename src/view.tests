@@ -4,6 +4,7 @@ import ./parade
 import ./turn { Order }
 
 const down = "\x1b[B"
+const right = "\x1b[C"
 const menu_keys = "↑↓ choose  Enter play  b best parade  v watch a solution  ? rules  q quit"
 
 type Player { state: App, session: ui.Session, can_save: Bool = true, saves_tried: Size = 0 }
@@ -445,4 +446,119 @@ test "at 80 by 23, the menu has room for all of its notices at once" {
     menu_keys,
   ]
   expect menu.count("dancers") == 6 and not menu.contains("…")
+}
+
+test "t takes over a paused replay, with nothing to redo and the first dancer chosen" {
+  var player = Player()
+  taken = player.press("v{right}{right}t")
+  expect taken == Player().press("\rf\rd \r") and not taken.contains("to redo")
+  for text in ["Turns 2,", "Points 0 of", "Bea is under a 2m banner", "duck here, held by Gus"] {
+    expect taken.contains(text)
+  }
+
+  expect player.press("r") == taken
+  undone = player.press("u")
+  expect undone.contains("Turns 1,") and undone.contains("1 turn to redo")
+  expect player.press("r") == taken
+}
+
+test "t takes over a running replay, and undo and restart reach back to its start" {
+  var player = Player()
+  _ = player.press("v")
+  for number in 1..=6 { expect player.wait(500ms).contains("Turns {number},") }
+  taken = player.press("t")
+  expect taken.contains("Turns 6,") and taken.contains("Points 30 of")
+  expect player.wait(500ms) == taken and player.wait(1h) == taken
+
+  fifth = player.press("u")
+  expect fifth.contains("Turns 5,") and fifth.contains("Points 20 of") and not fifth.contains("┇")
+  fourth = player.press("u")
+  expect fourth.contains("Turns 4,") and fourth.contains("Points 0 of") and fourth.contains("┇")
+  start = player.press("R")
+  expect start.contains("Turns 0,") and start.contains("6 turns to redo")
+  expect not player.press("q").contains("★")
+}
+
+test "taking over any turn of any solution is the same as playing that far" {
+  number = each(0..carnival.routes.size)
+  var watching = App { ..App(carnival.routes), chosen: number }
+  var played = App { ..watching, screen: :playing, last_walked: number, saving: :due }
+  watching.watch_rehearsal()
+  for orders in carnival.routes[number].rehearsal {
+    var taken = copy watching
+    taken.take_over()
+    expect taken == played
+
+    edit game = played.entries[number].game
+    for order in orders { game.give(order) }
+    game.go()
+    if edit watching.screen is :rehearsal(replay) { replay.tick() }
+  }
+}
+
+test "the best parade stays as it is when it's taken over, until a better ending is played" {
+  var player = Player()
+  _ = player.finish(without_pair)
+  expect player.press("b{right.repeat(5)}tq").contains("★☆☆ 20 points in 15 turns  5 turns in")
+  replay = player.press("\r.{right}\r{nine_turns}")
+  for text in ["Turns 0,", "New best", "★★★  30 of 30 points in 15 turns."] {
+    expect replay.contains(text)
+  }
+}
+
+test "a solution that's taken over can be the best, and its replay is taken over on the same route" {
+  var player = Player()
+  first = player.press("v{right.repeat(14)}tf\r")
+  expect first.contains("New best") and first.contains("★★★  30 of 30 points in 15 turns.")
+  taken = player.press("{right.repeat(14)}t")
+  for text in ["Ribbon Lane", "Turns 14,", "What should Bea do?"] { expect taken.contains(text) }
+  second = player.press("f\r")
+  expect second.contains("Ribbon Lane: replay") and not second.contains("New best")
+}
+
+test "t isn't offered on a replay's last turn, and does nothing there" {
+  var player = Player()
+  _ = player.press(each("v", "\r{without_pair}", "\r{without_pair}q\x1b[Ab"))
+  for _ in 0..15 { _ = player.wait(500ms) }
+  last = player.press("")
+  before = copy player.state
+  expect last.contains("Turns 15,") and not last.contains("take over")
+  expect player.press("t") == last and player.state == before
+  expect player.press("\x1b[D").contains("t take over")
+  _ = player.press("q")
+  expect player.state.entries == before.entries
+}
+
+test "t does nothing on the menu, the playing screen or the rules, even over a replay" {
+  var player = Player()
+  screen = player.press(each("", "v{right}q", "\rf\rd", "?", "v{right}?"))
+  before = copy player.state
+  saves = player.saves_tried
+  expect player.press("t") == screen and player.state == before and player.saves_tried == saves
+}
+
+test "on turn 0, t opens the route at its start, and marks it" {
+  var player = Player()
+  taken = player.press("{down}v{right}\x1b[Dt")
+  expect taken == Player().press("{down}\r") and player.press("r") == taken
+  expect player.saves_tried == 1 and player.state.last_walked == 1
+}
+
+test "taking over drops the route's orders, and leaves its own later turns waiting" {
+  var player = Player()
+  (turn, same_by_hand) = each((0, "R"), (4, "uu"), (6, ""), (8, "f\rf\r"))
+  _ = player.press("\r{six_turns}{each("", "u", "R")}dqv{right.repeat(turn)}t")
+
+  var by_hand = Player()
+  _ = by_hand.press("\r{six_turns}{same_by_hand}")
+  expect player.state == by_hand.state
+}
+
+// The library delivers timers before keys, and a view can't tell which of its passes were painted.
+test "a beat that's already due when the game learns of t comes first" {
+  var player = Player()
+  _ = player.press("v")
+  expect player.wait(500ms).contains("Turns 1,")
+  player.session.advance(500ms)
+  expect player.press("t") == Player().press("v{right}{right}t")
 }
