@@ -144,10 +144,10 @@ pub fn App.replay_if_finished(edit self) {
 pub fn App.take_over(edit self) {
   require @chosen < @entries.size
 
-  :replay(replay, _) | :best(replay) | :rehearsal(replay) = @screen else return
+  :replay(replay, _) | :best(replay) | :rehearsal(replay) = edit @screen else return
   shown = replay.parade.up_to(replay.turn)
   if shown.is_finished() { return }
-  taken = @entries[@chosen].game.parade.taking_over(shown) else return
+  taken = @entries[@chosen].game.parade.taking_over(shown) else return replay.refuse_takeover()
   @entries[@chosen].game = Game.resumed(taken)
   @screen = :playing
   @note_change()

@@ -5,6 +5,8 @@ pub type Replay {
   pub readonly parade: Parade,
   pub readonly turn: Size = 0,
   pub readonly is_playing: Bool = true,
+  // The player has just tried to take over, and would have lost turns of their own.
+  pub readonly has_refused: Bool = false,
 }
   claim @turn < @parade.scenes().size
   claim every method { identical(@parade, old @parade) }
@@ -57,6 +59,7 @@ pub fn Replay.step_forward(edit self) {
 
   @tick()
   @is_playing = false
+  @has_refused = false
 }
 
 pub fn Replay.step_back(edit self) {
@@ -64,6 +67,7 @@ pub fn Replay.step_back(edit self) {
 
   if @turn > 0 { @turn -= 1 }
   @is_playing = false
+  @has_refused = false
 }
 
 // Pauses or carries on. At the end, it starts again.
@@ -73,4 +77,11 @@ pub fn Replay.toggle(edit self) {
 
   if @is_at_end() { @turn = 0 }
   @is_playing = not @is_playing
+  @has_refused = false
+}
+
+// Pauses, so that there's time to read why it can't be taken over.
+pub fn Replay.refuse_takeover(edit self) {
+  @is_playing = false
+  @has_refused = true
 }

@@ -19,7 +19,8 @@ pub fn show(edit replay: Replay, title: Str, is_unsaved: Bool = false) {
   scene = replay.scene()
   play_view.scoreboard("{route.name}: {title}", route, scene, replay.turn)
   play_view.street(route, scene, scene.troupe.holding_orders(), none, replay.focus())
-  ui.label(commentary(replay), style: Style { ..palette.gold, bold: true }, align: :center)
+  tone = if replay.has_refused { palette.bad } else { Style { ..palette.gold, bold: true } }
+  ui.label(commentary(replay), style: tone, align: :center)
   is_cheering = applause(replay) is not none or replay.is_at_end()
   ui.canvas((edit frame) => {
     curbside.draw(edit frame, route, scene, replay.turn, is_cheering, replay.focus())
@@ -43,6 +44,10 @@ fn applause(replay: Replay) -> Text? {
 }
 
 fn commentary(replay: Replay) -> Text {
+  if replay.has_refused {
+    return "You'd lose your own turns. To drop them, restart and play this replay's turn 1."
+  }
+
   if applause(replay) is some(awards) { return "The judges applaud! {awards}" }
   if replay.turn == 0 { return "Here comes the parade!" }
   if replay.is_at_end() { "The troupe takes a bow." } else { "" }

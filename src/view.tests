@@ -562,3 +562,60 @@ test "a beat that's already due when the game learns of t comes first" {
   player.session.advance(500ms)
   expect player.press("t") == Player().press("v{right}{right}t")
 }
+
+const refusal = "You'd lose your own turns. To drop them, restart and play this replay's turn 1."
+
+test "t is refused where it would lose a turn, and the replay pauses to say why" {
+  var player = Player((80, 23))
+  _ = player.finish(with_detours(0))
+  _ = player.press("\r{five_turns}f\r{each("", "u", "R")}dq{each("v", "b")}{right.repeat(6)} ")
+  before = copy player.state
+  saves = player.saves_tried
+  refused = player.press("t")
+  expect refused.contains(refusal) and refused.contains("t take over")
+  expect refused.contains("Turns 6,") and player.wait(500ms) == refused
+  expect player.state == App { ..before, screen: player.state.screen }
+  expect player.saves_tried == saves
+  expect not player.press(each(" ", right, "\x1b[D", "qv")).contains(refusal)
+}
+
+test "after a refusal, t works before the parades part, or once its advice has been followed" {
+  var player = Player()
+  expect player.press("\r{five_turns}f\rqv{right.repeat(6)}t").contains(refusal)
+  earlier = player.press("\x1b[Dt")
+  expect earlier.contains("Turns 5,") and earlier.contains("1 turn to redo")
+  expect player.press("Rf\rqv{right.repeat(6)}t") == Player().press("\r{six_turns}")
+}
+
+test "a takeover agrees with plain lists of orders, and loses none of the route's own" (
+  opening: u8,
+  strays: List<(Order, Order)>,
+  undone: u8,
+  watched: u8,
+) {
+  solution = carnival.routes[0].rehearsal
+  var state = App(carnival.routes)
+  edit game = state.entries[0].game
+  for orders in solution[..opening % 15] + strays.map(((bea, gus)) => [bea, gus]) {
+    for order in orders { game.give(order) }
+    game.go()
+  }
+
+  for _ in 0..undone % 16 { game.undo() }
+  before = copy game
+  own = before.parade.orders()
+  shown = solution[..watched % 15]
+  state.watch_rehearsal()
+  if edit state.screen is :rehearsal(replay) {
+    for _ in shown { replay.tick() }
+  }
+
+  state.take_over()
+  after = state.entries[0].game
+  if own.first_items(shown.size) == shown.first_items(own.size) {
+    expect state.screen is :playing and after.parade.turns() == shown.size
+    expect after.parade.orders() == if own.size > shown.size { own[..] } else { shown }
+  } else {
+    expect state.screen is :rehearsal(_) and after == before
+  }
+}
