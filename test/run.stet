@@ -93,7 +93,14 @@ fn resume_and_finish() {
   terminal = Exec.stream(child, :input) else panic("it has no terminal")
   var screen = tui.Pane.new(80, 24, 0)
   wait_for(terminal, edit screen, "0 turns in, 1,000 waiting")
-  terminal.add("\r".bytes)
+
+  // Taking over the solution loses none of them, whether it's refused or not.
+  terminal.add("v{ahead}t".bytes)
+  wait_for(terminal, edit screen, "You'd lose your own turns.")
+  terminal.add("{back}t".bytes)
+  wait_for(terminal, edit screen, "1,000 turns to redo")
+
+  terminal.add("q\r".bytes)
   for round in 1..=50 {
     terminal.add("r".repeat(20).bytes)
     wait_for(terminal, edit screen, "Turns {round * 20},")
@@ -116,6 +123,9 @@ fn resume_and_finish() {
 
   // The replay runs by itself.
   wait_for(terminal, edit screen, "Turns 2,")
+  terminal.add("{ahead.repeat(15)}{back}t".bytes)
+  wait_for(terminal, edit screen, "What should Bea do?")
+  wait_for(terminal, edit screen, "Turns 14,")
   terminal.add("qq".bytes)
   expect_exit(child, terminal, 0)
 }
