@@ -1,6 +1,6 @@
 // A sitting at the game: a parade on each route, the best that each has gone, and what's on screen.
 import ./game { Game, is_fresh }
-import ./parade { Parade, is_as_good }
+import ./parade { Parade, has_taken_over, is_as_good, would_lose_a_turn }
 import ./replay { Replay, has_just_begun }
 import ./route { Route }
 
@@ -143,6 +143,43 @@ pub fn App.replay_if_finished(edit self) {
 // Plays on from the replay's turn on show, unless that's the finish or the route would lose a turn.
 pub fn App.take_over(edit self) {
   require @chosen < @entries.size
+  spec own = (old @entries[@chosen]).game.parade
+  claim @chosen == old @chosen and @entries.size == (old @entries).size
+  claim every at in 0..@entries.size {
+    at == @chosen or identical(@entries[at], (old @entries)[at])
+  }
+
+  claim if old @screen is :replay(watched, _) | :best(watched) | :rehearsal(watched) {
+    on_show = watched.parade.up_to(watched.turn)
+    game = @entries[@chosen].game
+    if on_show.is_finished() {
+      identical(self, old self)
+    } else if would_lose_a_turn(own, on_show) {
+      identical(self, App { ..old self, screen: @screen })
+        and @screen is :replay(paused, _) | :best(paused) | :rehearsal(paused)
+        and paused.turn == watched.turn
+        and paused.has_refused
+        and not paused.is_playing
+    } else {
+      has_taken_over(own, on_show, game.parade)
+        and is_fresh(game)
+        and @screen is :playing
+        and @last_walked == @chosen
+        and @saving is :due
+        and if identical(own.route, on_show.route) { not game.parade.is_finished() }
+    }
+  } else {
+    identical(self, old self)
+  }
+
+  // No route loses a turn, and none has a different best parade or stars.
+  claim every at in 0..@entries.size {
+    before = (old @entries)[at]
+    turns = before.game.parade.history
+    @entries[at].game.parade.history.first_items(turns.size) == turns
+      and identical(@entries[at].best, before.best)
+      and @entries[at].stars() == before.stars()
+  }
 
   :replay(replay, _) | :best(replay) | :rehearsal(replay) = edit @screen else return
   shown = replay.parade.up_to(replay.turn)

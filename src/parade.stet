@@ -84,6 +84,19 @@ pub spec fn has_undone(before: Parade, after: Parade) -> Bool {
   identical(after.history, before.history) and after.turns() == max(before.turns() - 1, 0)
 }
 
+// One of the turns of `own`, played or waiting, differs from the one that `shown` has in its place.
+pub spec fn would_lose_a_turn(own: Parade, shown: Parade) -> Bool {
+  any at in 0..min(own.history.size, shown.scenes().size) { own.history[at] != shown.history[at] }
+}
+
+// `after` stands as `shown` does, and its only waiting turns are the later ones of `before`.
+pub spec fn has_taken_over(before: Parade, shown: Parade, after: Parade) -> Bool {
+  after.scenes() == shown.scenes()
+    and after.history.size == max(before.history.size, shown.scenes().size)
+    and after.history[..before.history.size] == before.history
+    and if identical(before.route, shown.route) { identical(after.route, shown.route) }
+}
+
 // The parade's history begins with these turns.
 pub spec fn has_orders(parade: Parade, turns: [List<Order>]) -> Bool {
   turns.size < parade.history.size and every at in 0..turns.size {
@@ -218,6 +231,8 @@ pub fn Parade.redo(edit self) {
 // Returns the parade as it stood after that many turns, with none of the later ones.
 pub fn Parade.up_to(self, turns: Size) -> Parade {
   require turns <= @turns()
+  claim identical(result.route, @route) and identical(result.scenes(), @scenes()[..turns + 1])
+  claim result.turns() == turns and result.turns_waiting() == 0
 
   Parade { route: @route, history: @history[..turns + 1], position: turns }
 }
@@ -225,6 +240,9 @@ pub fn Parade.up_to(self, turns: Size) -> Parade {
 // Returns a parade whose played turns are those of `shown`, with any of this one's that go on from
 // there waiting to be redone. Returns none if the two part ways sooner, as turns would be lost.
 pub fn Parade.taking_over(self, shown: Parade) -> Parade? {
+  claim (result is none) == would_lose_a_turn(self, shown)
+  claim if result is some(taken) { has_taken_over(self, shown, taken) }
+
   common = min(@history.size, shown.scenes().size)
   if @history[..common] != shown.scenes()[..common] { return none }
   if common == @history.size { return shown.up_to(shown.turns()) }
