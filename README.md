@@ -38,9 +38,19 @@ Give each dancer an order, and press Enter to move them all together.
 
 To get under the first banner, press Enter to start Ribbon Lane, and then `f`, Enter, `d`, Space, Enter.
 
+## Taking over from a replay
+In any replay, Space pauses, Left and Right go turn by turn, and `t` takes over from the turn on show,
+unless it's the last. The replay's turns up to there become your played turns. From then on it's a parade
+like any other: you can undo to its start, every turn counts toward par, and finishing it earns stars.
+
+Taking over never loses turns that you already have on that route, whether played or waiting.
+- If yours go the same way as the replay's, any that come after the turn on show wait to be redone.
+- If yours have gone another way by then, `t` is refused, and the replay says so. Take over from before
+  they part, or give yours up: restart the route by `R`, and play the replay's first turn.
+
 ## Saves
-The game saves by itself at every turn that you play, take back or redo. Each route keeps its played
-turns, those waiting to be redone, and its best parade: the one with the most points, and then the
+The game saves by itself whenever you play, take back or redo a turn, or take over. Each route keeps its
+played turns, those waiting to be redone, and its best parade: the one with the most points, and then the
 fewest turns. A route's stars are those of its best parade.
 
 The save is `save.json`, in `$XDG_STATE_HOME/stilts`, or in `$HOME/.local/state/stilts` if that variable
@@ -88,6 +98,11 @@ These hold on any route, and not just the six.
 - The replay starts at the beginning, goes one turn at a time in either direction, never reaches a turn
   that's waiting, can start again from the end, and never changes the parade. On each turn, it picks a
   dancer to follow who moved or changed pose, if anyone did.
+- Taking over gives exactly the replay's parade up to the turn on show, with no orders given and the first
+  dancer chosen. Only the route's own later turns are left waiting. It changes no route if the parade on
+  show has finished, or if one of the route's turns up to there differs, and otherwise it always works.
+- Taking over loses no turn, and changes no best parade, no stars and no other route. A parade that's taken
+  over on its own route isn't finished yet.
 - With no save, every route starts with no stars.
 - If a save that the game wrote loads, every route has the same played and waiting turns and the same best
   parade, with the same places, poses, points and ropes on each turn. That it does load, and that each duck
@@ -110,6 +125,8 @@ return, so they don't rule out a panic.
   are, and the chosen dancer's banner can be read without color. From the curb, each banner's lower edge
   is read back on every turn of every solution. Nothing checks the colors themselves, or the wording of
   the tips and the page of rules.
+- **Taking over:** that a replay is of the chosen route when `t` is pressed, and finishes on its last turn
+  and no sooner. Every other turn of every solution is taken over, and compared with playing that far.
 - **A small window:** that every screen gives way to the request, that keys and replays wait, and that
   all is as it was afterward.
 - **Saving:** that each change is saved before it's shown, where the menu then points, which saves count as
