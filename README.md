@@ -126,7 +126,7 @@ return, so they don't rule out a panic.
   is read back on every turn of every solution. Nothing checks the colors themselves, or the wording of
   the tips and the page of rules.
 - **Taking over:** that a replay is of the chosen route when `t` is pressed, and finishes on its last turn
-  and no sooner. Every other turn of every solution is taken over, and compared with playing that far.
+  and no sooner. Each earlier turn of every solution is taken over, and compared with playing that far.
 - **A small window:** that every screen gives way to the request, that keys and replays wait, and that
   all is as it was afterward.
 - **Saving:** that each change is saved before it's shown, where the menu then points, which saves count as
