@@ -73,9 +73,9 @@ These hold on any route, and not just the six.
   banner that's too low.
 - Every ducking dancer has a separate neighbor's arm, and a pairing is found whenever one exists.
 - A move plays the orders that were given, unless they change nothing, break one of those rules or pass
-  a rope. Then nobody moves, and the orders stay. The preview allows what the rules allow.
-- The reason that the preview gives for refusing a turn is true of the dancers that it names, and a rope
-  is blamed only if a stand still has one up.
+  a rope. Then nobody moves, and the orders stay.
+- The check on your orders before you press Enter allows just what the rules allow. Its reason for refusing
+  them is true of the dancers that it names, and a rope is blamed only if a stand still has one up.
 - A formation is recognized exactly when the troupe stands in it, at any place, turned or mirrored.
 - A formation is credited exactly when a turn ends with it shown in front of its stand. Nobody gets past
   a stand, and the parade can't end, until that stand has credited one.
@@ -98,23 +98,25 @@ These hold on any route, and not just the six.
 - The replay starts at the beginning, goes one turn at a time in either direction, never reaches a turn
   that's waiting, can start again from the end, and never changes the parade. On each turn, it picks a
   dancer to follow who moved or changed pose, if anyone did.
-- Taking over gives exactly the replay's parade up to the turn on show, with no orders given and the first
-  dancer chosen. Only the route's own later turns are left waiting. It changes no route if the parade on
-  show has finished, or if one of the route's turns up to there differs, and otherwise it always works.
-- Taking over loses no turn, and changes no best parade, no stars and no other route. A parade that's taken
-  over on its own route isn't finished yet.
+- Taking over gives exactly the replay's parade up to the turn that the replay has reached, with no orders
+  given and the first dancer chosen. Only your own later turns are left waiting. It isn't proved that this
+  is the turn you saw: if a running replay is due to move on as you press `t`, you get its next turn.
+- Taking over always works, unless the parade has finished by that turn, or your own turns on the route,
+  played or waiting, have gone another way by then. In those cases no route changes.
+- Taking over loses no turn, and changes no best parade, no stars and no other route. It never finishes a
+  parade for you.
 - With no save, every route starts with no stars.
 - If a save that the game wrote loads, every route has the same played and waiting turns and the same best
   parade, with the same places, poses, points and ropes on each turn. That it does load, and that each duck
   has the same partner, are only tested.
 - Whatever a save contains, if it loads, each of its parades begins at its route's start and keeps the
   rules above for moving, ropes and points, and each best parade is finished.
-- Loading a save's contents can't panic, except in the sums of squares' coordinates or in the recursion
-  that pairs dancers, which are only tested. Running out of memory isn't covered.
+- Nothing in a save can crash the game as it loads. The proof leaves out arithmetic on the dancers' places
+  and the depth of the search for partners, which are only tested, and running out of memory.
 
-The proofs stop at the methods of `Game`, `Replay` and `App` that the keys call, and at the text of a
-save. They say nothing about what's drawn, or about files. Apart from the last, they cover calls that
-return, so they don't rule out a panic.
+The proofs cover what each action does to the game, and the text of a save. They say nothing about reading
+keys, about what's drawn, or about files, so they don't show that a save on disk is safe. Only the last
+rule above is about crashes. The others say what's true if the game doesn't crash.
 
 ## What's only tested
 - **The keys:** which method each one calls, which dancer or route it chooses, and that the game looks
