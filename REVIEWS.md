@@ -44,3 +44,53 @@ All of it was on the built program, in a terminal. I found no other bug.
   a closed window, Ctrl-C, and the program piped into itself.
 - **Size:** with two parades of 200,000 turns on Grand Avenue, loading, taking over and undoing each took
   under a second. With two of 20,000, the end of that route's line on the menu is cut off.
+
+## 2027-01-08, at b26ea33
+I looked where the review above didn't, and found two small bugs. Neither loses anything. That review's
+bug is worse than both, and it still happens.
+
+### Bug: a damaged save can be moved aside without the player ever being told
+**Input.** Cut a `save.json` short, and start the game on a disk that fails once, just after the file is
+renamed. I used `strace -f -o trace -e inject=fsync:error=EIO:when=2 tmp/main`. ENOSPC does the same.
+Press `q`, and start the game again as usual.
+
+**Right answer.** By README.md, either the save is kept as `damaged-1.json` "and the menu gives the name",
+or else it's left alone, and the next start can report it.
+
+**What it did.** The folder has only `damaged-1.json`, but the menu said only "Not saved". On quitting, it
+said that "the system reported an error" for `save.json`. The next start had no stars and no notice, so
+nothing ever said that the save was damaged, or where it went.
+
+### Bug: the Linux console's Shift-Tab leaves for the menu
+**Input.** With `TERM=linux`, press Enter, `f`, Enter, `d`, and then Shift-Tab. That console sends it as
+Esc and Tab together (`infocmp linux` gives `kcbt=\E^I`). I had no real console, so I sent those two bytes.
+
+**Right answer.** Bea is chosen, since README.md says that Shift-Tab chooses a dancer. With xterm's
+Shift-Tab, she is.
+
+**What it did.** It went to the menu. Enter goes back in, with the orders kept and Gus still chosen.
+
+### For the owner to decide
+Both questions above are still open. The second, whether `t` may take a turn that was never shown,
+**doesn't need the game to be stopped.** On a busy machine, I pressed `t` 200 times within about 10 ms of a
+running replay's first beat. In 15 of them, the screen went from the replay's turn 0 straight to playing
+with Turns 1. That's a gap of about a millisecond in each half second, so a player would seldom meet it.
+
+### What I tried
+All but the search for dead ends was on the built program, in a pseudo-terminal.
+- **What's drawn, away from the solutions:** 4,320 screens of random legal and refused orders, on all six
+  routes, in windows from 80 by 23 to 130 by 40. I compared the squares, dancers, ropes, links, partners,
+  the card on show, its ticks and the "Press Enter" line with a separate model. None differed.
+- **Dead ends,** which NOTES.md leaves open: in a separate model, I searched every placing of the troupe in
+  and beside each of the 13 groups of banners, taking the open street as free to move in. No legal turn
+  leads to a dead end on any route. On the first five, the troupe can also cross each group backward, as
+  the advice to go back for a formation needs. I didn't check that on Grand Avenue.
+- **Disk errors:** about 330 runs with one call on the save folder failing, once or from then on, while
+  locking, loading, setting aside or saving. The best parade or the damaged file always survived, and
+  every turn that wasn't saved had "Not saved".
+- **Keys:** bursts of 450 to 650 keys across screens, takeovers and finishes gave the same save and screen
+  as typing them singly. Also other terminals' arrows, function keys and keypad Enter, terminal replies and
+  bytes that aren't UTF-8. An arrow whose bytes arrive 60 ms apart counts as Esc, as does Alt with a letter.
+- **The surroundings:** Ctrl-Z in a running replay, with a second copy and a resize before `fg` and `t`.
+  Also other values of `TERM` and `LANG`, `NO_COLOR`, and arguments. With `XDG_STATE_HOME` set, nothing is
+  made under `HOME`.
