@@ -440,3 +440,79 @@ test "with neither variable, at 80 by 23, a replay has every key and can be take
     _ = game.quit()
   })
 }
+
+fn saved_text() -> Text { read_file(save_file) else panic("there's no save") }
+
+// Returns a save in which Ribbon Lane has three stars, and leaves the folder with none.
+fn starred_save() -> Text {
+  _ = sitting(solution())
+  contents = saved_text()
+  scenarios.remove_file(save_file)
+  contents
+}
+
+const starred_line = "▶ Ribbon Lane 2 dancers ★★★ 30 points in 15 turns"
+
+fn move_in(contents: Str) {
+  write_file("state/other.json", contents)
+  main_host().run_function(() => io.rename("state/other.json", "state/stilts/save.json"))
+}
+
+test "a save that's brought in during play is left for the next start" {
+  on_a_machine(() => {
+    (brought, is_copied_over) =
+      each((starred_save(), false), (starred_save(), true), ("junk", true))
+    game = start_game()
+    if is_copied_over {
+      _ = game.press("\rf\ruq")
+      write_file(save_file, brought)
+    } else {
+      move_in(brought)
+    }
+
+    screen = game.press("\rf\r")
+    expect screen.contains("Turns 1,") and screen.contains("Not saved")
+    expect game.quit().starts_with("stilts: not saved: state/stilts/save.json: ")
+    expect saved_text() == brought
+
+    line = opening_line()
+    if brought == "junk" {
+      expect read_file("state/stilts/damaged-1.json") == "junk"
+    } else {
+      expect line == starred_line
+    }
+  })
+}
+
+test "saving goes on once the other save is removed, and over an identical copy" {
+  on_a_machine(() => {
+    starred = starred_save()
+    game = start_game()
+    _ = game.press("\rf\r")
+    write_file(save_file, starred)
+    second = game.press("d \r")
+    expect second.contains("Turns 2,") and second.contains("Not saved")
+
+    scenarios.remove_file(save_file)
+    third = game.press("f\r")
+    expect third.contains("Turns 3,") and not third.contains("Not saved")
+    move_in(saved_text())
+    expect not game.press("f\r").contains("Not saved")
+    expect game.quit() == "" and opening_line().ends_with("4 turns in")
+  })
+}
+
+test "a save that failed after it had reached the disk is still this sitting's own" {
+  on_a_machine(() => {
+    game = start_game()
+    set_disk_fault(:error_after(1))
+    first = game.press("\rf\r")
+    expect first.contains("Turns 1,") and first.contains("Not saved")
+    expect read_file(save_file) is not none
+
+    set_disk_fault(:ok)
+    expect not game.press("d \r").contains("Not saved")
+    game.process.signal(:kill)
+    expect opening_line().ends_with("2 turns in")
+  })
+}
