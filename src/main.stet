@@ -2,6 +2,7 @@
 //
 // Runs the game on the terminal until the player quits.
 import cli
+import file_changes
 import io
 import screen_io { ScreenIo }
 import system
@@ -11,6 +12,16 @@ import ./app { App }
 import ./carnival
 import ./save_folder { AlreadyRunning, Hold, Holding, NotSaved, SaveFolder }
 import ./view
+
+// A file is only ever replaced after a look at what it holds, and none is removed.
+claim never uses files except [
+  files.read,
+  file_changes.Snapshot.replace_if_unchanged,
+  io.lock,
+  io.make_folders,
+  io.rename_new,
+  io.sync,
+]
 
 // Stilts Under the Banners: lead a troupe of stilt dancers down a street of low banners.
 data Options is cli.Cli {}

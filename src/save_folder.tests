@@ -1,6 +1,7 @@
 // These tests run copies of the whole program on a simulated machine.
 import file_details
 import io
+import sim
 import unix
 import extra/tui
 import server/scenarios {
@@ -514,5 +515,93 @@ test "a save that failed after it had reached the disk is still this sitting's o
     expect not game.press("d \r").contains("Not saved")
     game.process.signal(:kill)
     expect opening_line().ends_with("2 turns in")
+  })
+}
+
+// Ribbon Lane's first turn, and the key that takes it back. Each asks for a save.
+const to_and_fro = ["f\r", "u"]
+
+// `bring` picks one of the saves so far, which include this sitting's present and earlier ones.
+type Meddling = play | bring(pick: u8, is_moved: Bool) | remove_save | replace_folder
+type Meddlings = List<Meddling> where it.size <= 12
+
+test "the game writes exactly when there's no save, or the one that it last loaded or wrote" (
+  steps: Meddlings,
+) {
+  on_a_machine(() => {
+    _ = sitting("f\rd \rR")
+    var own = saved_text(), changes = 0
+    var saves: List<Text> = [own, "junk", "", "{own}\n"]
+    game = start_game()
+    _ = game.press("\r")
+    for step in steps + [:play] {
+      match step {
+        :bring(pick, true) => move_in(saves[pick % saves.size])
+        :bring(pick, false) => write_file(save_file, saves[pick % saves.size])
+        :remove_save => main_host().run_function(() => io.remove("state/stilts/save.json"))
+        :replace_folder => main_host().run_function(() => {
+          io.remove_tree("state/stilts")
+          io.make_folders("state/stilts")
+        })
+        :play => {
+          before = read_file(save_file)
+          is_saved = not game.press(to_and_fro[changes % 2]).contains("Not saved")
+          changes += 1
+          expect is_saved == (before is none or before == own)
+          if is_saved {
+            own = saved_text()
+            saves.push(own)
+          } else {
+            expect read_file(save_file) == before
+          }
+        }
+      }
+    }
+  })
+}
+
+test "a save that arrives while the game is writing is kept, until the last instant" {
+  on_a_machine(() => {
+    game = start_game()
+    _ = game.press("\r")
+    has_a_save = each(true, false)
+    var lost = 0, operation = 0
+    loop {
+      operation += 1
+      _ = game.press("f\r")
+      if not has_a_save { scenarios.remove_file(save_file) }
+      (_, arrival) = sim.pause_at_file_operation(
+        operation,
+        1m,
+        () => game.press("u"),
+        _ => write_file(save_file, "junk"),
+      )
+      if arrival is none { break }
+      if saved_text() != "junk" { lost += 1 }
+      scenarios.remove_file(save_file)
+    }
+
+    // That instant is between the game's last look and its rename.
+    expect operation > 5 and lost <= 1
+  })
+}
+
+test "whichever call of a save fails, the game still knows its own save from an older one" {
+  on_a_machine(() => {
+    game = start_game()
+    _ = game.press("\rf\r")
+    older = saved_text()
+    call = each(0..=40)
+    main_host().edit_disk(disk => disk.failing_calls = [call])
+    _ = game.press("d \r")
+    unmet = main_host().edit_disk(disk => replace(edit disk.failing_calls, []))
+    if call == 40 { expect not unmet.is_empty() }  // So no call was left out.
+
+    if saved_text() != older and each(true, false) {
+      write_file(save_file, older)
+      expect game.press("f\r").contains("Not saved") and saved_text() == older
+    } else {
+      expect not game.press("f\r").contains("Not saved")
+    }
   })
 }
