@@ -31,8 +31,8 @@ rule 10 has to say so, and one slip onto `t` could then lose a parade for good.
 13. A route's best parade never gets worse through play, and its stars never fall.
 14. Every turn that's played, taken back or redone, every takeover and every finish is saved before the
     screen shows it, or else the screen says "Not saved". There's never half a save.
-15. The game never writes over a save that it couldn't open or set aside, a damaged one that it kept, or
-    one that another copy has made since it started.
+15. The game never writes over a save other than the one that this sitting last loaded or wrote, even a
+    damaged one, or one that it kept.
 16. A parade that's taken over is exactly the one that was on show, up to that turn: places, poses,
     points, ropes and turns.
 17. Taking over never by itself earns a star or changes a best parade.
@@ -91,7 +91,8 @@ rule 10 has to say so, and one slip onto `t` could then lose a parade for good.
 - If there's a save that can't be opened or set aside, or neither variable gives a folder, the whole
   sitting is "Not saved".
 - If the folder can't be made at the start, the game says "Not saved" at once. Each change tries to make
-  it, as it does if the folder is removed during play. If some other save has appeared there by then, that
-  one is left alone, and this copy is "Not saved".
+  it, as it does if the folder is removed during play.
+- A save is this sitting's own if it has the same bytes as the last that it loaded or got onto the disk. An
+  earlier one from this sitting isn't, and nor is a damaged one that's brought back after being set aside.
 - The exit code is 0 after `q` and 130 after Ctrl-C, saved or not. It's 1 if there's no terminal, or if
   another copy is running on the same folder.

@@ -63,6 +63,10 @@ is unset or empty. The game writes nowhere else, and only one copy can run on th
 - "Not saved" means that your latest turns aren't on disk. You can play on, and the game tries again at
   each turn and when you quit. If it still can't save, it then says why. If it couldn't open your save
   at the start, it leaves that alone, and saves nothing until it's started again.
+- If you put another save in the folder during play, the game leaves it for the next start, and you play
+  on with "Not saved". Saving goes on if you take it out again.
+- **It's safest to quit before you bring a save in.** The game takes a last look just before it puts each
+  new save in place, and one that arrives in the instant between the two is lost.
 
 ## What's proved
 These hold on any route, and not just the six.

@@ -1,4 +1,5 @@
 // The folder that has the save. One copy of the game holds it at a time.
+import file_changes { Snapshot }
 import io
 import settings
 import ./app { App }
@@ -12,10 +13,16 @@ pub data AlreadyRunning {}
 pub data NotSaved { why: Text }
 
 // The view saves from a task of its own, so it reaches the hold through a port.
-pub shared port Holding = Hold { keep, is_on, remember, knows }
+pub shared port Holding = Hold { keep, is_on, remember, note_attempt, knows }
 
-// `contents` is what this copy last read from the save, or wrote to it.
-pub type Hold { lock: io.Lock? = none, folder: io.Stat? = none, contents: List<u8>? = none }
+pub type Hold {
+  lock: io.Lock? = none,
+  folder: io.Stat? = none,
+  // The save that this sitting last loaded or wrote.
+  contents: List<u8>? = none,
+  // A later one that it tried to write, which may have reached the disk even if that failed.
+  attempt: List<u8>? = none,
+}
 
 pub fn Hold.new() -> Hold { Hold {} }
 
@@ -28,9 +35,17 @@ pub fn Hold.is_on(self, folder: io.Stat) -> Bool {
   @folder is some(held) and held.is_same_file(folder)
 }
 
-pub fn Hold.remember(edit self, take contents: List<u8>) { @contents = contents }
+pub fn Hold.remember(edit self, take contents: List<u8>?) {
+  @contents = contents
+  @attempt = none
+}
 
-pub fn Hold.knows(self, contents: [u8]) -> Bool { @contents is some(known) and known == contents }
+pub fn Hold.note_attempt(edit self, take contents: List<u8>) { @attempt = contents }
+
+pub fn Hold.knows(self, contents: [u8]) -> Bool {
+  (@contents is some(known) and known == contents)
+    or (@attempt is some(tried) and tried == contents)
+}
 
 // A copy that has just been killed may take a moment to let go.
 const time_to_let_go = 500ms
@@ -64,10 +79,7 @@ fn is_held(path: Path) -> Bool { io.stat(path) is some(folder) and Holding.is_on
 fn ensure_hold(path: Path) {
   if is_held(path) { return }
   lock = lock_folder(path, 0s)
-  if read_save(path) is some(contents) and not Holding.knows(contents) {
-    fail io.error(save_in(path), :changed)
-  }
-
+  _ = read_own_save(path)
   Holding.keep(lock, io.stat(path))
 }
 
@@ -80,6 +92,14 @@ fn read_save(path: Path) -> List<u8>? {
   // Reading a pipe would wait forever.
   if found.kind is not :file | :folder { fail io.error(file, :not_file) }
   io.read(file)
+}
+
+// Like `read_save`, but fails if the save isn't the one that this sitting last loaded or wrote.
+fn read_own_save(path: Path) -> List<u8>? {
+  contents = try read_save(path)
+  if not Holding.knows(contents) { fail io.error(save_in(path), :changed) }
+  Holding.remember(contents)
+  contents
 }
 
 // Returns the saved sitting, or a new one. A save that's in the way makes the folder unusable.
@@ -100,6 +120,9 @@ fn load_from(path: Path, routes: [Route]) -> App {
   Holding.remember(contents)
   save.decode(contents, routes) catch save.Damaged(_) {
     ensure_hold(path)
+
+    // It wasn't loaded, so it mustn't be written over if it's brought back.
+    Holding.remember(none)
     App { ..App(routes), damaged_copy: set_aside(path) }
   }
 }
@@ -118,7 +141,7 @@ fn set_aside(path: Path) -> Text {
   }
 }
 
-// Replaces the save as a whole, or fails with `NotSaved`.
+// Replaces this sitting's own save as a whole, or fails with `NotSaved`.
 pub fn SaveFolder.save(self, state: App) {
   match self {
     :at(path) => save_to(path, state) catch e { fail NotSaved { why: e.unquoted() } }
@@ -129,6 +152,13 @@ pub fn SaveFolder.save(self, state: App) {
 fn save_to(path: Path, state: App) {
   ensure_hold(path)
   contents = save.encode(state).into_bytes()
-  io.save(save_in(path), contents)
+  found = Snapshot { bytes: read_own_save(path) }
+  Holding.note_attempt(contents)
+  found.replace_if_unchanged(save_in(path), contents) catch e {
+    // Learn which of the two is there now. If the disk won't say, the next try looks again.
+    _ = read_own_save(path) catch _ { none }
+    fail e
+  }
+
   Holding.remember(contents)
 }

@@ -560,29 +560,30 @@ test "the game writes exactly when there's no save, or the one that it last load
   })
 }
 
+fn disk_changes() -> Int { main_host().edit_disk(disk => disk.changes_tried) }
+
 test "a save that arrives while the game is writing is kept, until the last instant" {
   on_a_machine(() => {
     game = start_game()
-    _ = game.press("\r")
-    has_a_save = each(true, false)
-    var lost = 0, operation = 0
-    loop {
-      operation += 1
-      _ = game.press("f\r")
-      if not has_a_save { scenarios.remove_file(save_file) }
-      (_, arrival) = sim.pause_at_file_operation(
-        operation,
-        1m,
-        () => game.press("u"),
-        _ => write_file(save_file, "junk"),
-      )
-      if arrival is none { break }
-      if saved_text() != "junk" { lost += 1 }
-      scenarios.remove_file(save_file)
-    }
+    _ = game.press(each("\r", "\rf\ru"))
+    operation = each(1..=30)
+    (_, arrival) = sim.pause_at_file_operation(
+      operation,
+      1m,
+      () => game.press("f\r"),
+      _ => {
+        write_file(save_file, "junk")
+        disk_changes()
+      },
+    )
 
-    // That instant is between the game's last look and its rename.
-    expect operation > 5 and lost <= 1
+    if operation == 30 { expect arrival is none }  // So no operation was left out.
+
+    // In that instant, the new save is written and synced. All that's left is to rename it, and
+    // to sync the folder.
+    if arrival is some(changes) {
+      expect saved_text() == "junk" or disk_changes() == changes + 2
+    }
   })
 }
 
@@ -591,11 +592,11 @@ test "whichever call of a save fails, the game still knows its own save from an 
     game = start_game()
     _ = game.press("\rf\r")
     older = saved_text()
-    call = each(0..=40)
+    call = each(0..=60)
     main_host().edit_disk(disk => disk.failing_calls = [call])
     _ = game.press("d \r")
     unmet = main_host().edit_disk(disk => replace(edit disk.failing_calls, []))
-    if call == 40 { expect not unmet.is_empty() }  // So no call was left out.
+    if call == 60 { expect not unmet.is_empty() }  // So no call was left out.
 
     if saved_text() != older and each(true, false) {
       write_file(save_file, older)
@@ -603,5 +604,14 @@ test "whichever call of a save fails, the game still knows its own save from an 
     } else {
       expect not game.press("f\r").contains("Not saved")
     }
+  })
+}
+
+test "a damaged save that's brought back after it was set aside is left alone" {
+  on_a_machine(() => {
+    write_file(save_file, "junk")
+    game = start_game()
+    move_in("junk")
+    expect game.press("\rf\r").contains("Not saved") and saved_text() == "junk"
   })
 }
