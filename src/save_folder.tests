@@ -615,3 +615,42 @@ test "a damaged save that's brought back after it was set aside is left alone" {
     expect game.press("\rf\r").contains("Not saved") and saved_text() == "junk"
   })
 }
+
+const first_copy = "state/stilts/damaged-1.json"
+const notice = "The save was damaged, so it was kept as damaged-1.json."
+
+// Leaves half of the starred save in the folder, and returns it.
+fn cut_short() -> Text {
+  whole = starred_save()
+  move_in(whole[..whole.size / 2])
+  saved_text()
+}
+
+test "the menu names a damaged save's copy, even if the disk fails just after the move" {
+  on_a_machine(() => {
+    damaged = cut_short()
+
+    // The file's sync and the move go through, and then the disk fails once, or from then on.
+    if each(true, false) {
+      main_host().edit_disk(disk => disk.failing_changes = [2])
+    } else {
+      set_disk_fault(:error_after(1))
+    }
+
+    menu = start_game().screen()
+    expect read_file(first_copy) == damaged and read_file(save_file) is none
+    expect menu.contains("Not saved") and menu.contains(notice)
+  })
+}
+
+test "if the disk refuses to move a damaged save, the next start tries again" {
+  on_a_machine(() => {
+    damaged = cut_short()
+    main_host().edit_disk(disk => disk.failing_changes = [1])
+    game = start_game()
+    expect game.screen().contains("Not saved") and not game.screen().contains("damaged")
+    _ = game.quit()
+    expect saved_text() == damaged and read_file(first_copy) is none
+    expect start_game().screen().contains(notice) and read_file(first_copy) == damaged
+  })
+}
