@@ -654,3 +654,30 @@ test "if the disk refuses to move a damaged save, the next start tries again" {
     expect start_game().screen().contains(notice) and read_file(first_copy) == damaged
   })
 }
+
+test "whichever call fails at the start, the menu names a copy exactly if the save was moved" {
+  on_a_machine(() => {
+    write_file(save_file, "junk")
+    write_file(first_copy, "junk")
+    call = each(0..=60)
+    later_failures = each(0, 1000)
+
+    // Some disks make the move in two steps, by a new link and a removal.
+    moves_in_one_step = each(true, false)
+    main_host().edit_disk(disk => {
+      disk.supports_new_renames = moves_in_one_step
+      disk.failing_calls = [call] + List.filled(later_failures, 0)
+    })
+
+    menu = start_game().screen()
+    unmet = main_host().edit_disk(disk => replace(edit disk.failing_calls, []))
+    if call == 60 { expect unmet.size > later_failures }  // So no call was left out.
+
+    if read_file(save_file) == "junk" {
+      expect menu.contains("Not saved") and not menu.contains("damaged")
+    } else {
+      expect menu.contains("kept as damaged-2.json.")
+      expect read_file("state/stilts/damaged-2.json") == "junk"
+    }
+  })
+}
