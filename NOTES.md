@@ -32,7 +32,7 @@ rule 10 has to say so, and one slip onto `t` could then lose a parade for good.
 14. Every turn that's played, taken back or redone, every takeover and every finish is saved before the
     screen shows it, or else the screen says "Not saved". There's never half a save.
 15. The game never writes over a save other than the one that this sitting last loaded or wrote, even a
-    damaged one, or one that it kept.
+    damaged one, or one that it kept. It never moves a save without saying where.
 16. A parade that's taken over is exactly the one that was on show, up to that turn: places, poses,
     points, ropes and turns.
 17. Taking over never by itself earns a star or changes a best parade.
@@ -85,7 +85,8 @@ rule 10 has to say so, and one slip onto `t` could then lose a parade for good.
 - A save is damaged if it can't be understood, has a turn that the rules refuse, or has a best parade that
   doesn't finish. That includes what the game never writes: a turn that changes nothing, a turn after the
   finish, and played or waiting turns that reach the finish.
-- The menu names the copy of a damaged save for the whole of that sitting.
+- The menu names the copy of a damaged save for the whole of that sitting. If the disk fails just after the
+  move, it says "Not saved" too, until a save works.
 - A save that fails is tried again at each change, and on quitting by `q`, Ctrl-C or a signal. If that
   last try fails, standard error says why.
 - If there's a save that can't be opened or set aside, or neither variable gives a folder, the whole

@@ -106,35 +106,42 @@ fn read_own_save(path: Path) -> List<u8>? {
 pub fn SaveFolder.load(edit self, routes: [Route]) -> App {
   unsaved = App { ..App(routes), saving: :failed }
   :at(path) = self else return unsaved
-  {
-    saving: app.Saving = if is_held(path) { :done } else { :failed }
-    App { ..load_from(path, routes), saving }
-  } catch e {
+  load_from(path, routes) catch e {
     self = :unusable(e.unquoted())
     unsaved
   }
 }
 
 fn load_from(path: Path, routes: [Route]) -> App {
-  contents = read_save(path) else return App(routes)
+  var saving: app.Saving = if is_held(path) { :done } else { :failed }
+  contents = read_save(path) else return App { ..App(routes), saving }
   Holding.remember(contents)
-  save.decode(contents, routes) catch save.Damaged(_) {
+  state = save.decode(contents, routes) catch save.Damaged(_) {
     ensure_hold(path)
 
     // It wasn't loaded, so it mustn't be written over if it's brought back.
     Holding.remember(none)
-    App { ..App(routes), damaged_copy: set_aside(path) }
+    name = set_aside(path)
+    io.sync(path) catch _ { saving = :failed }
+    App { ..App(routes), damaged_copy: name }
   }
+
+  App { ..state, saving }
 }
 
-// Moves the save to a name that's free, and returns that name.
+// Moves the save to a name that's free, and returns that name. The caller syncs the folder, since
+// the player needs the name even if that fails.
 fn set_aside(path: Path) -> Text {
+  io.sync(save_in(path))
   var number = 0
   loop {
     number += 1
     name = "damaged-{number}.json"
-    io.rename_new(save_in(path), "{path}/{name}") catch io.Error { reason: :exists, .. } {
-      continue
+    io.rename_new(save_in(path), "{path}/{name}", durable: false) catch e {
+      if e.reason is :exists { continue }
+
+      // A disk may report an error for a move that it has made.
+      if io.exists(save_in(path)) or not io.exists("{path}/{name}") { fail e }
     }
 
     return name

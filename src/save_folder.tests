@@ -588,6 +588,7 @@ test "a save that arrives while the game is writing is kept, until the last inst
 }
 
 test "whichever call of a save fails, the game still knows its own save from an older one" {
+  run_as_written()  // Shorter tests are rerun with damaged saves.
   on_a_machine(() => {
     game = start_game()
     _ = game.press("\rf\r")
