@@ -3,82 +3,14 @@ import file_details
 import io
 import sim
 import unix
-import extra/tui
-import server/scenarios {
-  HostProcess, becomes_true, main_host, read_file, set_disk_fault, start_command, write_file,
+import server/scenarios { becomes_true, main_host, read_file, set_disk_fault, write_file }
+import ./machine {
+  Running, down, five_turns, last_six, launch, line_with, on_a_machine, opening_line, right,
+  save_file, sitting, six_turns, solution, start_game, up,
 }
 import ./main
 
 with scenarios
-
-const up = "\x1b[A"
-const down = "\x1b[B"
-const right = "\x1b[C"
-const left = "\x1b[D"
-const five_turns = "f\rd \rf\rf\rf\r"
-const six_turns = "{five_turns}.{right}\r"
-const last_six = "d \r{right}{up}\r d\rf\rf\rf\r"
-const save_file = "state/stilts/save.json"
-
-fn solution(detours: Size = 0) -> Text {
-  "{six_turns}{"{left}{left}\rf\r".repeat(detours)}f\rf\rf\r{last_six}"
-}
-
-fn on_a_machine(scene: fn()) {
-  scenarios.run(main.main, autostart: false, settings: ["XDG_STATE_HOME=state"], scene)
-}
-
-type Running { process: HostProcess }
-
-fn launch() -> Running { Running { process: start_command("", has_terminal: true) } }
-
-fn Running.screen(self) -> Text {
-  var pane = tui.Pane.new(80, 24, 0)
-  _ = pane.push(@process.terminal_output().bytes)
-  pane.frame(0).text()
-}
-
-// Types the keys, and returns the screen once there's been time to save them, but not for a beat.
-fn Running.press(self, keys: Str) -> Text {
-  @process.type_text(keys)
-  scenarios.wait(450ms)
-  @screen()
-}
-
-fn start_game() -> Running {
-  game = launch()
-  expect becomes_true(1s, () => game.screen().contains("q quit"))
-  game
-}
-
-// Goes back to the menu if need be, and quits. Returns what was printed after the screen closed.
-fn Running.quit(self) -> Text {
-  @process.type_text(if @screen().contains("q quit") { "q" } else { "qq" })
-  expect @process.wait_for_exit(1s) == 0
-  @screen().trim()
-}
-
-// Plays these keys on the chosen route, in a sitting of their own. Returns the screen after them.
-fn sitting(keys: Str) -> Text {
-  game = start_game()
-  screen = game.press("\r{keys}")
-  expect game.quit() == ""
-  screen
-}
-
-// Returns the menu's line that has this text, with single spaces.
-fn line_with(menu: Str, text: Str) -> Text {
-  line = menu.lines().first_where(line => line.contains(text)) else panic("no line has {text}")
-  line.words().list().join(" ")
-}
-
-// Returns the line that the menu points at in a new sitting.
-fn opening_line() -> Text {
-  game = start_game()
-  line = line_with(game.screen(), "▶")
-  _ = game.quit()
-  line
-}
 
 test "played and waiting turns outlast quitting, and orders don't" {
   on_a_machine(() => {

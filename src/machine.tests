@@ -1,0 +1,73 @@
+// Helpers for the tests that run copies of the whole program on a simulated machine.
+import extra/tui
+import server/scenarios { HostProcess, becomes_true, start_command }
+import ./main
+
+pub const up = "\x1b[A"
+pub const down = "\x1b[B"
+pub const right = "\x1b[C"
+pub const left = "\x1b[D"
+pub const five_turns = "f\rd \rf\rf\rf\r"
+pub const six_turns = "{five_turns}.{right}\r"
+pub const last_six = "d \r{right}{up}\r d\rf\rf\rf\r"
+pub const save_file = "state/stilts/save.json"
+
+pub fn solution(detours: Size = 0) -> Text {
+  "{six_turns}{"{left}{left}\rf\r".repeat(detours)}f\rf\rf\r{last_six}"
+}
+
+pub fn on_a_machine(scene: fn()) {
+  scenarios.run(main.main, autostart: false, settings: ["XDG_STATE_HOME=state"], scene)
+}
+
+pub data Running { process: HostProcess }
+
+pub fn launch() -> Running { Running { process: start_command("", has_terminal: true) } }
+
+pub fn Running.screen(self) -> Text {
+  var pane = tui.Pane.new(80, 24, 0)
+  _ = pane.push(@process.terminal_output().bytes)
+  pane.frame(0).text()
+}
+
+// Types the keys, and returns the screen once there's been time to save them, but not for a beat.
+pub fn Running.press(self, keys: Str) -> Text {
+  @process.type_text(keys)
+  scenarios.wait(450ms)
+  @screen()
+}
+
+pub fn start_game() -> Running {
+  game = launch()
+  expect becomes_true(1s, () => game.screen().contains("q quit"))
+  game
+}
+
+// Goes back to the menu if need be, and quits. Returns what was printed after the screen closed.
+pub fn Running.quit(self) -> Text {
+  @process.type_text(if @screen().contains("q quit") { "q" } else { "qq" })
+  expect @process.wait_for_exit(1s) == 0
+  @screen().trim()
+}
+
+// Plays these keys on the chosen route, in a sitting of their own. Returns the screen after them.
+pub fn sitting(keys: Str) -> Text {
+  game = start_game()
+  screen = game.press("\r{keys}")
+  expect game.quit() == ""
+  screen
+}
+
+// Returns the menu's line that has this text, with single spaces.
+pub fn line_with(menu: Str, text: Str) -> Text {
+  line = menu.lines().first_where(line => line.contains(text)) else panic("no line has {text}")
+  line.words().list().join(" ")
+}
+
+// Returns the line that the menu points at in a new sitting.
+pub fn opening_line() -> Text {
+  game = start_game()
+  line = line_with(game.screen(), "▶")
+  _ = game.quit()
+  line
+}
