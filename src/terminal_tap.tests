@@ -1,6 +1,7 @@
 // These tests type into the whole program, where it matters how and when the keys arrive.
 import server/scenarios
-import ./machine { on_a_machine, right, start_game }
+import ./machine { on_a_machine, right, start_game, up }
+import ./main
 
 with scenarios
 
@@ -31,5 +32,35 @@ test "Esc leaves if it's alone or before any other key, and that key then counts
     expect game.press(escape).contains("▶G2 Gus")
     expect game.press("\t").contains("▶B4 Bea")
     expect game.press("{escape}v").contains("Ribbon Lane: rehearsal")
+  })
+}
+
+table Typed | bytes: Str {
+  shift_tab | "\x1b[Z"
+  tab       | "\t"
+  escape    | "\x1b"
+  enter     | "\r"
+  right     | "\x1b[C"
+  rules     | "?"
+  watch     | "v"
+}
+
+type Burst = List<Typed> where it.size <= 6
+
+test "either spelling of Shift-Tab does the same, among any keys and however it's split" (
+  before: Burst,
+  after: Burst,
+  is_split: Bool,
+) {
+  // With no folder to save in, two copies can run side by side.
+  scenarios.run(main.main, autostart: false, settings: [], () => {
+    (xterm, console) = (start_game(), start_game())
+    first = "{up}\r" + before.map(key => key.bytes).join("")
+    last = after.map(key => key.bytes).join("")
+    (head, tail) = if is_split { ("{first}{escape}", "") } else { ("", "{first}{escape}") }
+    for game in [xterm, console] { game.process.type_text(head) }
+    scenarios.wait(10ms)
+    xterm.process.type_text("{tail}[Z{last}")
+    expect console.press("{tail}\t{last}") == xterm.screen()
   })
 }
