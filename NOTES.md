@@ -57,6 +57,7 @@ rule 10 has to say so, and one slip onto `t` could then lose a parade for good.
   The screen says that the judging is over only when every formation has been shown.
 - The game doesn't look for dead ends. None is known on the six routes, and undo would be the way out.
 - The parade ends as soon as the whole troupe is in the last two columns.
+- Esc followed within 50 ms by Tab is Shift-Tab, as the Linux console sends it.
 - Enter leaves a replay only on its last turn. `q` and Esc leave it at any time.
 - If a running replay's next turn is already due when `t` reaches the game, that's the turn taken over.
 - Taking over drops any orders being given on that route, and chooses the first dancer.

@@ -155,4 +155,5 @@ at least a point.
 | game, replay, app | The orders being given, the replay's position, and the menu's state |
 | save, save_folder | A sitting as text, and the folder that keeps it |
 | view and the `_view` files | The screens and their keys |
+| terminal_tap | What passes between the terminal and the screens' library |
 | board, curbside, palette, wording | The street from above and from the curb, its colors and its messages |

@@ -11,6 +11,7 @@ import extra/term_ui as ui
 import ./app { App }
 import ./carnival
 import ./save_folder { AlreadyRunning, Hold, Holding, NotSaved, SaveFolder }
+import ./terminal_tap { Tap, Tapped, Traffic }
 import ./view
 
 // A file is only ever replaced after a look at what it holds, and none is removed.
@@ -37,10 +38,12 @@ fn run_on_screen(edit state: App, edit folder: SaveFolder) -> ui.Ending {
   (ending, received) = terminal.full_screen(time_to_stop, screen => with ScreenIo = screen.io() {
     // Loading waits for the terminal, so that a damaged save isn't moved with no menu to say so.
     state = folder.load(carnival.routes)
-    ui.run(edit state, options, (edit draft, edit provider) => with ui.View = edit provider {
-      view.show(edit draft)
-      if draft.saving is :due { save_change(edit draft, folder) }
-    })
+    with ScreenIo = Tap {} {
+      ui.run(edit state, options, (edit draft, edit provider) => with ui.View = edit provider {
+        view.show(edit draft)
+        if draft.saving is :due { save_change(edit draft, folder) }
+      })
+    }
   })
 
   // If a signal stopped the program, it exits by that signal once main has returned.
@@ -77,5 +80,5 @@ table exit_code_for(ending: ui.Ending) -> u8 {
 
 pub fn main() -> u8 {
   _ = cli.read<Options>("stilts") catch e { return cli.report(e) }
-  with Holding = Hold() { play() }
+  with Holding = Hold(), Tapped = Traffic() { play() }
 }
