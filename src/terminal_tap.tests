@@ -1,6 +1,6 @@
 // These tests type into the whole program, where it matters how and when the keys arrive.
-import server/scenarios
-import ./machine { on_a_machine, right, start_game, up }
+import server/scenarios { main_host }
+import ./machine { Running, on_a_machine, opening_line, right, start_game, up }
 import ./main
 
 with scenarios
@@ -62,5 +62,46 @@ test "either spelling of Shift-Tab does the same, among any keys and however it'
     scenarios.wait(10ms)
     xterm.process.type_text("{tail}[Z{last}")
     expect console.press("{tail}\t{last}") == xterm.screen()
+  })
+}
+
+// Starts the solution's replay from the menu, and lets it run until it has just drawn this turn.
+fn watch_until(game: Running, turn: Size) {
+  game.process.type_text("v")
+  scenarios.wait(500ms * turn + 100ms)
+  expect game.screen().contains("Turns {turn},")
+}
+
+// Types the keys while the game is stalled for longer than a beat. Returns the screen afterward.
+fn press_in_a_stall(game: Running, keys: Str) -> Text {
+  main_host().pause(600ms)
+  game.process.type_text(keys)
+  scenarios.wait(700ms)
+  game.screen()
+}
+
+test "t takes the turn that was drawn, even if the replay has stalled past its next beat" {
+  on_a_machine(() => {
+    game = start_game()
+    (turn, points, is_stalled) = each((1, 0, true), (14, 30, true), (6, 30, false))
+    watch_until(game, turn)
+    taken = if is_stalled { press_in_a_stall(game, "t") } else { game.press("t") }
+    for text in ["What should Bea do?", "Turns {turn},", "Points {points} of"] {
+      expect taken.contains(text)
+    }
+
+    _ = game.quit()
+    expect opening_line().ends_with("☆☆☆ {turn.with_noun("turn", "turns")} in")
+  })
+}
+
+test "a refusal stays on the turn that was drawn" {
+  on_a_machine(() => {
+    game = start_game()
+    _ = game.press("\r \rq")
+    turn = each(1, 14)
+    watch_until(game, turn)
+    refused = press_in_a_stall(game, "t")
+    expect refused.contains("You'd lose your own turns.") and refused.contains("Turns {turn},")
   })
 }
