@@ -1,4 +1,5 @@
 // These tests type into the whole program, where it matters how and when the keys arrive.
+import extra/tui
 import server/scenarios { main_host }
 import ./machine { Running, on_a_machine, opening_line, right, start_game, up }
 import ./main
@@ -103,5 +104,45 @@ test "a refusal stays on the turn that was drawn" {
     watch_until(game, turn)
     refused = press_in_a_stall(game, "t")
     expect refused.contains("You'd lose your own turns.") and refused.contains("Turns {turn},")
+  })
+}
+
+// Returns the top row of each frame that the game has drawn.
+fn headings(game: Running) -> List<Text> {
+  var pane = tui.Pane.new(80, 24, 0), rows = List<Text>()
+  end_of_frame = "\x1b[?2026l"
+  for frame in game.process.terminal_output().split_text(end_of_frame) {
+    _ = pane.push("{frame}{end_of_frame}".bytes)
+    rows.push(pane.frame(0).text().cut('\n').0)
+  }
+
+  rows
+}
+
+table Cue         | keys: Str {
+  pause           | " "
+  forward         | "\x1b[C"
+  back            | "\x1b[D"
+  glance_at_rules | "?\x1b"
+  watch_again     | "qv"
+}
+
+type Cues = List<Cue> where it.size <= 4
+
+test "whatever keys come before t or with it, it takes the last replay frame that was drawn" (
+  earlier: Cues,
+  together: Cues,
+  is_stalled: Bool,
+) {
+  on_a_machine(() => {
+    game = start_game()
+    watch_until(game, 1)
+    for cue in earlier { _ = game.press(cue.keys) }
+    keys = together.map(cue => cue.keys).join("") + "t"
+    taken = if is_stalled { press_in_a_stall(game, keys) } else { game.press(keys) }
+    scores =
+      headings(game).filter_map(row => row.cut_text("rehearsal").1.map(rest => copy rest.trim()))
+    expect taken.contains("Enter move")
+    expect scores.last() is some(score) and taken.contains(score)
   })
 }
