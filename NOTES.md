@@ -33,7 +33,7 @@ rule 10 has to say so, and one slip onto `t` could then lose a parade for good.
     screen shows it, or else the screen says "Not saved". There's never half a save.
 15. The game never writes over a save other than the one that this sitting last loaded or wrote, even a
     damaged one, or one that it kept. It never moves a save without saying where.
-16. A parade that's taken over is exactly the one that was on show, up to that turn: places, poses,
+16. A parade that's taken over is exactly the one that was last drawn, up to that turn: places, poses,
     points, ropes and turns.
 17. Taking over never by itself earns a star or changes a best parade.
 
@@ -59,7 +59,8 @@ rule 10 has to say so, and one slip onto `t` could then lose a parade for good.
 - The parade ends as soon as the whole troupe is in the last two columns.
 - Esc followed within 50 ms by Tab is Shift-Tab, as the Linux console sends it.
 - Enter leaves a replay only on its last turn. `q` and Esc leave it at any time.
-- If a running replay's next turn is already due when `t` reaches the game, that's the turn taken over.
+- A running replay skips a beat that's due when `t` or `?` reaches the game, or while the terminal isn't
+  taking output. If arrows arrive together with `t`, their turn is drawn and then taken over.
 - Taking over drops any orders being given on that route, and chooses the first dancer.
 - `t` is refused if any of the route's own turns, played or waiting, differs from the replay's turn of
   that number, up to the one on show. No route changes, and nothing is saved. The replay pauses, and says

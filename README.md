@@ -43,6 +43,9 @@ In any replay, Space pauses, Left and Right go turn by turn, and `t` takes over 
 unless it's the last. The replay's turns up to there become your played turns. From then on it's a parade
 like any other: you can undo to its start, every turn counts toward par, and finishing it earns stars.
 
+The turn on show is the last that the game had sent to your terminal when your key reached it. The game
+can't know how late your terminal shows things, so on a slow link that may be later than the one you saw.
+
 Taking over never loses turns that you already have on that route, whether played or waiting.
 - If yours go the same way as the replay's, any that come after the turn on show wait to be redone.
 - If yours have gone another way by then, `t` is refused, and the replay says so. Take over from before
@@ -103,8 +106,8 @@ These hold on any route, and not just the six.
   that's waiting, can start again from the end, and never changes the parade. On each turn, it picks a
   dancer to follow who moved or changed pose, if anyone did.
 - Taking over gives exactly the replay's parade up to the turn that the replay has reached, with no orders
-  given and the first dancer chosen. Only your own later turns are left waiting. It isn't proved that this
-  is the turn you saw: if a running replay is due to move on as you press `t`, you get its next turn.
+  given and the first dancer chosen. Only your own later turns are left waiting. That this is the turn
+  that was last drawn is only tested.
 - Taking over always works, unless the parade has finished by that turn, or your own turns on the route,
   played or waiting, have gone another way by then. In those cases no route changes.
 - Taking over loses no turn, and changes no best parade, no stars and no other route. It never finishes a

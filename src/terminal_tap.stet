@@ -1,14 +1,24 @@
 // Stands between the terminal and term_ui, for what that library can't be told or asked.
+//
+// The library reads, runs the timers that are due, handles the keys that it read, and then draws.
+// It doesn't read again until that frame is out, though its timers go on.
 import screen_io { ScreenIo }
+import tasks
+import extra/tui
 
 // The library draws from a task of its own, so the tap keeps its state behind a port.
-pub shared port Tapped = Traffic { receive, next_keys }
+pub shared port Tapped = Traffic { receive, next_batch, set_drawing, holds_replay }
 
 pub type Traffic {
-  // What has been read from the terminal, and not yet passed on.
-  keys: List<u8> = [],
+  // What has been read from the terminal, and not yet passed on. A frame follows each batch.
+  batches: Deque<List<u8>> = Deque(),
+  // The read that's being handled has one of `turn_keys`.
+  has_turn_key: Bool = false,
+  is_drawing: Bool = false,
   // When the last read arrived, if it ended with Esc.
   escape_time: MonotonicTime? = none,
+  // This only tells keys from pasted text, which mustn't cost a frame for each letter t.
+  parser: tui.InputParser = tui.InputParser.new(64),
 }
 
 pub fn Traffic.new() -> Traffic { Traffic {} }
@@ -16,31 +26,68 @@ pub fn Traffic.new() -> Traffic { Traffic {} }
 // How long the library waits after Esc for the rest of a key.
 const escape_wait = 50ms
 
-// The Linux console sends Shift-Tab as Esc and Tab, and the library only knows it as Esc [ Z.
-pub fn Traffic.receive(edit self, bytes: [u8], now: MonotonicTime) {
-  keys = bytes.replace("\x1b\t", "\x1b[Z")
+// A replay has to be on a turn that's been drawn when it's taken over, or covered by the rules.
+const turn_keys = ascii_set("t?")
+
+pub fn Traffic.receive(edit self, bytes: [u8], now: MonotonicTime, max_batch: Size) {
   follows_escape = @escape_time is some(time) and now - time < escape_wait
-  @keys = if follows_escape and keys.starts_with("\t") { concat(["[Z", keys[1..]]) } else { keys }
   @escape_time = if bytes.ends_with("\x1b") { now } else { none }
+
+  var batch = List<u8>()
+  for byte in respell_shift_tab(bytes, follows_escape) {
+    is_turn_key = turn_keys.has(byte) and @parser.bytes_to_end_paste() is none
+    if is_turn_key { @has_turn_key = true }
+    if is_turn_key or batch.size == max_batch { @batches.push_back(replace(edit batch, [])) }
+
+    batch.push(byte)
+    @parser.push([byte])
+    while @parser.next() is not none {}
+  }
+
+  @batches.push_back(batch)
 }
 
-pub fn Traffic.next_keys(edit self, max_bytes: Size) -> List<u8>? {
-  if @keys.is_empty() { return none }
-  later = @keys.split_off(min(@keys.size, max_bytes))
-  replace(edit @keys, later)
+// The Linux console sends Shift-Tab as Esc and Tab, and the library only knows it as Esc [ Z.
+fn respell_shift_tab(bytes: [u8], follows_escape: Bool) -> List<u8> {
+  keys = bytes.replace("\x1b\t", "\x1b[Z")
+  if follows_escape and keys.starts_with("\t") { concat(["[Z", keys[1..]]) } else { keys }
 }
+
+pub fn Traffic.next_batch(edit self) -> List<u8>? {
+  if @batches.is_empty() { @has_turn_key = false }
+  @batches.pop_front()
+}
+
+pub fn Traffic.set_drawing(edit self, is_drawing: Bool) { @is_drawing = is_drawing }
+
+// Says whether a replay has to skip its beat, since a key would reach the new turn before the
+// player could see it.
+pub fn Traffic.holds_replay(self) -> Bool { @has_turn_key or @is_drawing }
 
 pub data Tap {}
 
 pub Tap is ScreenIo {
-  forward size, palette, is_full_screen, hold, release, draw, write, wait_for_resize, suspend
+  forward size, palette, is_full_screen, hold, release, write, wait_for_resize, suspend
+
+  fn draw(self, text: Str) -> ScreenIo.draw {
+    Tapped.set_drawing(true)
+    outcome = ScreenIo.draw(text)
+    Tapped.set_drawing(false)
+    outcome
+  }
 
   fn read(self, max_bytes: Size) -> ScreenIo.read {
     loop {
-      if Tapped.next_keys(max_bytes) is some(keys) { return :bytes(keys) }
-      input = ScreenIo.read(max_bytes)
+      if Tapped.next_batch() is some(keys) { return :bytes(keys) }
+      input = read_before_timers(max_bytes)
       :bytes(bytes) = input else return input
-      Tapped.receive(bytes, Clock.monotonic())
+      Tapped.receive(bytes, Clock.monotonic(), max_bytes)
     }
   }
+}
+
+// After a stall, the wait may time out for a beat even though a key was pressed meanwhile.
+fn read_before_timers(max_bytes: Size) -> ScreenIo.read {
+  input = ScreenIo.read(max_bytes)
+  if input is :timed_out { tasks.uncanceled(1ms, () => ScreenIo.read(max_bytes)) } else { input }
 }

@@ -1,4 +1,5 @@
 // These tests type into the whole program, where it matters how and when the keys arrive.
+import sim
 import extra/tui
 import server/scenarios { main_host }
 import ./machine { Running, on_a_machine, opening_line, right, start_game, up }
@@ -75,6 +76,7 @@ fn watch_until(game: Running, turn: Size) {
 
 // Types the keys while the game is stalled for longer than a beat. Returns the screen afterward.
 fn press_in_a_stall(game: Running, keys: Str) -> Text {
+  sim.set_max_delay(0ms)  // A real read returns a waiting key at once, and a fake one takes 2 ms.
   main_host().pause(600ms)
   game.process.type_text(keys)
   scenarios.wait(700ms)
@@ -87,7 +89,7 @@ test "t takes the turn that was drawn, even if the replay has stalled past its n
     (turn, points, is_stalled) = each((1, 0, true), (14, 30, true), (6, 30, false))
     watch_until(game, turn)
     taken = if is_stalled { press_in_a_stall(game, "t") } else { game.press("t") }
-    for text in ["What should Bea do?", "Turns {turn},", "Points {points} of"] {
+    for text in ["Enter move", "Turns {turn},", "Points {points} of"] {
       expect taken.contains(text)
     }
 
@@ -145,4 +147,12 @@ test "whatever keys come before t or with it, it takes the last replay frame tha
     expect taken.contains("Enter move")
     expect scores.last() is some(score) and taken.contains(score)
   })
+}
+
+test "a t that's typed waits for a frame, and one that's pasted doesn't" {
+  var traffic = Traffic()
+  paste = "\x1b[200~stilts\x1b[201~"
+  traffic.receive("{paste}t", Clock.monotonic(), 100)
+  expect traffic.next_batch() == paste.bytes and traffic.next_batch() == "t".bytes
+  expect traffic.holds_replay() and traffic.next_batch() is none and not traffic.holds_replay()
 }

@@ -10,9 +10,13 @@ import ./replay_view
 const min_columns = 80
 const min_rows = 23
 
-pub fn show(edit state: App) {
+pub fn show(edit state: App, holds_replay: Bool = false) {
   ui.with_size((columns, rows) => {
-    if columns < min_columns or rows < min_rows { ask_for_room() } else { show_screen(edit state) }
+    if columns < min_columns or rows < min_rows {
+      ask_for_room()
+    } else {
+      show_screen(edit state, holds_replay)
+    }
   })
 }
 
@@ -24,7 +28,7 @@ fn ask_for_room() {
   ui.text("80 by 24 is needed. Please enlarge the window.")
 }
 
-fn show_screen(edit state: App) {
+fn show_screen(edit state: App, holds_replay: Bool) {
   if state.shows_help {
     if is_leaving() or ui.is_pressed(:enter) or ui.is_pressed(:char('?')) {
       state.shows_help = false
@@ -40,10 +44,10 @@ fn show_screen(edit state: App) {
     :playing => play(edit state)
     :replay(replay, is_new_best) => {
       title = if is_new_best { "replay. New best!" } else { "replay" }
-      replay_view.show(edit replay, title, is_unsaved)
+      replay_view.show(edit replay, title, is_unsaved, holds_replay)
     }
-    :best(replay) => replay_view.show(edit replay, "best parade", is_unsaved)
-    :rehearsal(replay) => replay_view.show(edit replay, "rehearsal", is_unsaved)
+    :best(replay) => replay_view.show(edit replay, "best parade", is_unsaved, holds_replay)
+    :rehearsal(replay) => replay_view.show(edit replay, "rehearsal", is_unsaved, holds_replay)
   }
 
   if ui.is_pressed(:char('t')) { state.take_over() }

@@ -554,15 +554,6 @@ test "taking over drops the route's orders, and leaves its own later turns waiti
   expect player.state == by_hand.state
 }
 
-// The library delivers timers before keys, and a view can't tell which of its passes were painted.
-test "a beat that's already due when the game learns of t comes first" {
-  var player = Player()
-  _ = player.press("v")
-  expect player.wait(500ms).contains("Turns 1,")
-  player.session.advance(500ms)
-  expect player.press("t") == Player().press("v{right}{right}t")
-}
-
 const refusal = "You'd lose your own turns. To drop them, restart and play this replay's turn 1."
 
 test "t is refused where it would lose a turn, and the replay pauses to say why" {

@@ -1,5 +1,5 @@
 // Types into the built program, PROGRAM, on a terminal of its own, and plays the first route over
-// two sittings.
+// two sittings. Then it takes over from a replay that it has stalled.
 import exec
 import net
 import settings
@@ -50,6 +50,7 @@ fn expect_exit(child: exec.Child, terminal: net.Conn, exit_code: Int) {
 fn main() {
   pace_until_killed()
   resume_and_finish()
+  take_over_in_a_stall()
 }
 
 fn pace_until_killed() {
@@ -126,6 +127,32 @@ fn resume_and_finish() {
   terminal.add("{ahead.repeat(15)}{back}t".bytes)
   wait_for(terminal, edit screen, "What should Bea do?")
   wait_for(terminal, edit screen, "Turns 14,")
+  terminal.add("qq".bytes)
+  expect_exit(child, terminal, 0)
+}
+
+fn take_over_in_a_stall() {
+  child = start("stalled")
+  terminal = Exec.stream(child, :input) else panic("it has no terminal")
+  var screen = tui.Pane.new(80, 24, 0)
+  wait_for(terminal, edit screen, "q quit")
+  terminal.add("v".bytes)
+  wait_for(terminal, edit screen, "Turns 1,")
+
+  _ = Exec.signal(child, :stop, false)
+  _ = tasks.sleep(600ms)
+  terminal.add("t".bytes)
+
+  // On a busy machine, the replay may have gone on before it was stopped.
+  while (tasks.limit_waits(50ms, () => terminal.next()) catch _ { none }) is some(output) {
+    _ = screen.push(output)
+  }
+
+  (_, some(score)) =
+    screen.frame(0).text().cut('\n').0.cut_text("rehearsal") else panic("it isn't on the replay")
+  _ = Exec.signal(child, :cont, false)
+  wait_for(terminal, edit screen, "Enter move")
+  wait_for(terminal, edit screen, score.trim())
   terminal.add("qq".bytes)
   expect_exit(child, terminal, 0)
 }
