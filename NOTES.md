@@ -1,10 +1,7 @@
 # Notes
 
 ## Open questions about the spec
-Should `t` be allowed to throw away a half-walked parade? Its ticket doesn't say what becomes of the turns
-that a route already has, and rule 10 says that they aren't lost. So for now `t` is refused where they
-differ from the replay's, and works everywhere else. If taking over should count as playing in their place,
-rule 10 has to say so, and one slip onto `t` could then lose a parade for good.
+None.
 
 ## Rules that must always hold
 1. Two dancers never share a square, and never swap squares.
@@ -23,7 +20,7 @@ rule 10 has to say so, and one slip onto `t` could then lose a parade for good.
 9. Taking back any number of turns, by undo or restart, and redoing as many gives exactly the parade
    that there was: places, poses, points, ropes and turns.
 10. No turn that was played is lost until the player plays another in place of it or of an earlier
-    one, or finishes the parade.
+    one, finishes the parade, or presses `T` while the warning that it would be lost is showing.
 11. Quitting and starting again gives back every route exactly as it was last saved: places, poses,
     points, ropes, played and waiting turns, and best parade.
 12. Whatever a save contains, loading it never crashes the game, and never gives a position, points or
@@ -65,6 +62,8 @@ rule 10 has to say so, and one slip onto `t` could then lose a parade for good.
 - `t` is refused if any of the route's own turns, played or waiting, differs from the replay's turn of
   that number, up to the one on show. No route changes, and nothing is saved. The replay pauses, and says
   why until Space or an arrow is pressed. Its keys still give `t`.
+- `T` counts only if that refusal had been drawn, with no rules over it, when the key reached the game. So
+  `t` and `T` that arrive together only bring up the refusal.
 - If the troupe is too spread out to show, the replay follows the first dancer who moved or changed
   pose on that turn.
 - The troupe's panel names the banner that the chosen dancer is under.
