@@ -46,10 +46,11 @@ like any other: you can undo to its start, every turn counts toward par, and fin
 The turn on show is the last that the game had sent to your terminal when your key reached it. The game
 can't know how late your terminal shows things, so on a slow link that may be later than the one you saw.
 
-Taking over never loses turns that you already have on that route, whether played or waiting.
+`t` never loses turns that you already have on that route, whether played or waiting.
 - If yours go the same way as the replay's, any that come after the turn on show wait to be redone.
 - If yours have gone another way by then, `t` is refused, and the replay says so. Take over from before
-  they part, or give yours up: restart the route by `R`, and play the replay's first turn.
+  they part, or press `T` (Shift-T) while that refusal is showing. That drops all of your turns on the route
+  for good, and takes over. Your best parade and stars stay.
 
 ## Saves
 The game saves by itself whenever you play, take back or redo a turn, or take over. Each route keeps its
@@ -105,13 +106,17 @@ These hold on any route, and not just the six.
 - The replay starts at the beginning, goes one turn at a time in either direction, never reaches a turn
   that's waiting, can start again from the end, and never changes the parade. On each turn, it picks a
   dancer to follow who moved or changed pose, if anyone did.
-- Taking over gives exactly the replay's parade up to the turn that the replay has reached, with no orders
+- Taking over by `t` gives exactly the replay's parade up to the turn that the replay has reached, with no orders
   given and the first dancer chosen. Only your own later turns are left waiting. That this is the turn
   that was last drawn is only tested.
-- Taking over always works, unless the parade has finished by that turn, or your own turns on the route,
+- `t` always works, unless the parade has finished by that turn, or your own turns on the route,
   played or waiting, have gone another way by then. In those cases no route changes.
-- Taking over loses no turn, and changes no best parade, no stars and no other route. It never finishes a
-  parade for you.
+- `t` loses no turn, and changes no best parade, no stars and no other route. It never finishes a parade
+  for you.
+- `T` changes nothing unless a refusal stands and has been noted as showing. Then, short of the finish, it
+  gives exactly the replay's parade up to that turn, with nothing waiting, no orders given and the first
+  dancer chosen. It changes no best parade, no stars and no other route. That the note matches the screen
+  is only tested.
 - With no save, every route starts with no stars.
 - If a save that the game wrote loads, every route has the same played and waiting turns and the same best
   parade, with the same places, poses, points and ropes on each turn. That it does load, and that each duck

@@ -185,9 +185,53 @@ pub fn App.take_over(edit self) {
   shown = replay.parade.up_to(replay.turn)
   if shown.is_finished() { return }
   taken = @entries[@chosen].game.parade.taking_over(shown) else return replay.refuse_takeover()
+  @play_on(taken)
+}
+
+// Takes over in place of the route's own turns, if the player has been warned that they'd be lost.
+pub fn App.take_over_anyway(edit self) {
+  require @chosen < @entries.size
+  claim @chosen == old @chosen and @entries.size == (old @entries).size
+  claim if old @screen is :replay(watched, _) | :best(watched) | :rehearsal(watched)
+      and watched.has_warned
+      and not watched.parade.up_to(watched.turn).is_finished() {
+    game = @entries[@chosen].game
+    identical(game.parade, watched.parade.up_to(watched.turn))
+      and game.parade.turns_waiting() == 0
+      and is_fresh(game)
+      and @screen is :playing
+      and @last_walked == @chosen
+      and @saving is :due
+  } else {
+    identical(self, old self)
+  }
+
+  // No other route loses a turn, and none has a different best parade or stars.
+  claim every at in 0..@entries.size {
+    before = (old @entries)[at]
+    (at == @chosen or identical(@entries[at], before))
+      and identical(@entries[at].best, before.best)
+      and @entries[at].stars() == before.stars()
+  }
+
+  :replay(replay, _) | :best(replay) | :rehearsal(replay) = @screen else return
+  if not replay.has_warned { return }
+  shown = replay.parade.up_to(replay.turn)
+  if not shown.is_finished() { @play_on(shown) }
+}
+
+fn App.play_on(edit self, take taken: Parade) {
   @entries[@chosen].game = Game.resumed(taken)
   @screen = :playing
   @note_change()
+}
+
+// Notes that the next keys were pressed with the screen as it is now.
+pub fn App.note_keys_arrived(edit self) {
+  claim identical(self, App { ..old self, screen: @screen })
+
+  :replay(replay, _) | :best(replay) | :rehearsal(replay) = edit @screen else return
+  replay.note_keys_arrived(is_covered: @shows_help)
 }
 
 // Goes back to the menu. After the replay that follows a finish, that offers the next route.

@@ -40,6 +40,7 @@ fn run_on_screen(edit state: App, edit folder: SaveFolder) -> ui.Ending {
     state = folder.load(carnival.routes)
     with ScreenIo = Tap {} {
       ui.run(edit state, options, (edit draft, edit provider) => with ui.View = edit provider {
+        if Tapped.take_arrival() { draft.note_keys_arrived() }
         view.show(edit draft, Tapped.holds_replay())
         if draft.saving is :due { save_change(edit draft, folder) }
       })

@@ -7,7 +7,11 @@ pub type Replay {
   pub readonly is_playing: Bool = true,
   // The player has just tried to take over, and would have lost turns of their own.
   pub readonly has_refused: Bool = false,
+  // That refusal was on the screen when the latest keys were pressed.
+  pub readonly has_warned: Bool = false,
 }
+  claim @has_refused or not @has_warned
+  claim every method except [note_keys_arrived] { old @has_warned or not @has_warned }
   claim @turn < @parade.scenes().size
   claim every method { identical(@parade, old @parade) }
 
@@ -59,7 +63,7 @@ pub fn Replay.step_forward(edit self) {
 
   @tick()
   @is_playing = false
-  @has_refused = false
+  @clear_refusal()
 }
 
 pub fn Replay.step_back(edit self) {
@@ -67,7 +71,7 @@ pub fn Replay.step_back(edit self) {
 
   if @turn > 0 { @turn -= 1 }
   @is_playing = false
-  @has_refused = false
+  @clear_refusal()
 }
 
 // Pauses or carries on. At the end, it starts again.
@@ -77,11 +81,22 @@ pub fn Replay.toggle(edit self) {
 
   if @is_at_end() { @turn = 0 }
   @is_playing = not @is_playing
-  @has_refused = false
+  @clear_refusal()
 }
 
 // Pauses, so that there's time to read why it can't be taken over.
 pub fn Replay.refuse_takeover(edit self) {
   @is_playing = false
   @has_refused = true
+}
+
+pub fn Replay.note_keys_arrived(edit self, is_covered: Bool) {
+  claim identical(self, Replay { ..old self, has_warned: @has_refused and not is_covered })
+
+  @has_warned = @has_refused and not is_covered
+}
+
+fn Replay.clear_refusal(edit self) {
+  @has_refused = false
+  @has_warned = false
 }

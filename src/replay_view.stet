@@ -45,7 +45,7 @@ fn applause(replay: Replay) -> Text? {
 
 fn commentary(replay: Replay) -> Text {
   if replay.has_refused {
-    return "You'd lose your own turns. To drop them, restart and play this replay's turn 1."
+    return "You'd lose your own turns. Press Shift-T to drop them and take over."
   }
 
   if applause(replay) is some(awards) { return "The judges applaud! {awards}" }

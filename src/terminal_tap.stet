@@ -7,13 +7,14 @@ import tasks
 import extra/tui
 
 // The library draws from a task of its own, so the tap keeps its state behind a port.
-pub shared port Tapped = Traffic { receive, next_batch, set_drawing, holds_replay }
+pub shared port Tapped = Traffic { receive, take_arrival, next_batch, set_drawing, holds_replay }
 
 pub type Traffic {
   // What has been read from the terminal, and not yet passed on. A frame follows each batch.
   batches: Deque<List<u8>> = Deque(),
   // The read that's being handled has one of `turn_keys`.
   has_turn_key: Bool = false,
+  has_arrival: Bool = false,
   is_drawing: Bool = false,
   // When the last read arrived, if it ended with Esc.
   escape_time: MonotonicTime? = none,
@@ -32,6 +33,7 @@ const turn_keys = ascii_set("t?")
 pub fn Traffic.receive(edit self, bytes: [u8], now: MonotonicTime, max_batch: Size) {
   follows_escape = @escape_time is some(time) and now - time < escape_wait
   @escape_time = if bytes.ends_with("\x1b") { now } else { none }
+  @has_arrival = true
 
   var batch = List<u8>()
   for byte in respell_shift_tab(bytes, follows_escape) {
@@ -52,6 +54,9 @@ fn respell_shift_tab(bytes: [u8], follows_escape: Bool) -> List<u8> {
   keys = bytes.replace("\x1b\t", "\x1b[Z")
   if follows_escape and keys.starts_with("\t") { concat(["[Z", keys[1..]]) } else { keys }
 }
+
+// Returns true once for each read from the terminal, before any of its keys is handled.
+pub fn Traffic.take_arrival(edit self) -> Bool { replace(edit @has_arrival, false) }
 
 pub fn Traffic.next_batch(edit self) -> List<u8>? {
   if @batches.is_empty() { @has_turn_key = false }

@@ -2,7 +2,7 @@
 import sim
 import extra/tui
 import server/scenarios { main_host }
-import ./machine { Running, on_a_machine, opening_line, right, start_game, up }
+import ./machine { Running, line_with, on_a_machine, opening_line, right, start_game, up }
 import ./main
 
 with scenarios
@@ -155,4 +155,31 @@ test "a t that's typed waits for a frame, and one that's pasted doesn't" {
   traffic.receive("{paste}t", Clock.monotonic(), 100)
   expect traffic.next_batch() == paste.bytes and traffic.next_batch() == "t".bytes
   expect traffic.holds_replay() and traffic.next_batch() is none and not traffic.holds_replay()
+}
+
+const refusal = "You'd lose your own turns. Press Shift-T to drop them and take over."
+
+test "an ending can be practiced twice with T, and that takeover is saved" {
+  on_a_machine(() => {
+    game = start_game()
+    game.process.resize(80, 23)
+    _ = game.press("{up}v{right.repeat(30)}t \rRq")
+    refused = game.press("v{right.repeat(35)}t")
+    expect refused.contains(refusal) and game.press("t") == refused
+    taken = game.press("T")
+    for text in ["Turns 35,", "Points 115 of", "Enter move"] { expect taken.contains(text) }
+    expect line_with(taken, "Bea 4m").contains("▶") and not taken.contains("to redo")
+    game.process.signal(:kill)
+    expect opening_line() == "▶ Grand Avenue 6 dancers ☆☆☆ 35 turns in"
+  })
+}
+
+test "a T that's typed before the refusal is drawn, or while the rules cover it, drops nothing" {
+  on_a_machine(() => {
+    game = start_game()
+    (earlier, together) = each(("", "tT"), ("", "ttT"), ("t?", "{escape}T"), ("t", "{right}tT"))
+    _ = game.press("\r \rqv{right}{earlier}")
+    expect game.press(together).contains(refusal)
+    expect game.press("T").contains("What should Bea do?")
+  })
 }

@@ -51,6 +51,7 @@ fn show_screen(edit state: App, holds_replay: Bool) {
   }
 
   if ui.is_pressed(:char('t')) { state.take_over() }
+  if ui.is_pressed(:char('T')) { state.take_over_anyway() }
 
   // Enter waits for a replay's last turn, so that a move too many at the finish doesn't skip it.
   is_over =

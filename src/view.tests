@@ -15,6 +15,7 @@ fn Player.new(size: (Int, Int) = (80, 24)) -> Player {
 
 fn Player.press(edit self, keys: Str) -> Text {
   @session.send_keys(keys)
+  if not keys.is_empty() { @state.note_keys_arrived() }
   frame = @session.render((edit provider) => with ui.View = edit provider {
     show(edit @state)
     if @state.saving is :due {
@@ -554,7 +555,7 @@ test "taking over drops the route's orders, and leaves its own later turns waiti
   expect player.state == by_hand.state
 }
 
-const refusal = "You'd lose your own turns. To drop them, restart and play this replay's turn 1."
+const refusal = "You'd lose your own turns. Press Shift-T to drop them and take over."
 
 test "t is refused where it would lose a turn, and the replay pauses to say why" {
   var player = Player((80, 23))
@@ -570,7 +571,7 @@ test "t is refused where it would lose a turn, and the replay pauses to say why"
   expect not player.press(each(" ", right, "\x1b[D", "qv")).contains(refusal)
 }
 
-test "after a refusal, t works before the parades part, or once its advice has been followed" {
+test "after a refusal, t works before the parades part, or once the route has started over" {
   var player = Player()
   expect player.press("\r{five_turns}f\rqv{right.repeat(6)}t").contains(refusal)
   earlier = player.press("\x1b[Dt")
@@ -608,5 +609,44 @@ test "a takeover agrees with plain lists of orders, and loses none of the route'
     expect after.parade.orders() == if own.size > shown.size { own[..] } else { shown }
   } else {
     expect state.screen is :rehearsal(_) and after == before
+  }
+}
+
+test "T drops the route's turns only while the refusal is showing, and keeps its best parade" {
+  var player = Player()
+  _ = player.finish(with_detours(0))
+  own = player.press("\r{five_turns}f\rf\r")
+  expect own.contains("Turns 7,") and own.contains("Points 20 of")
+  entries = copy player.state.entries
+  for keys in ["", "q", "b{right.repeat(6)}", "t?", "?{right}"] {
+    screen = player.press(keys)
+    expect not screen.contains(refusal)
+    expect player.press("T") == screen and player.state.entries == entries
+  }
+
+  expect player.press("\x1b[Dt").contains(refusal)
+  taken = player.press("T")
+  expect taken == Player().press("\r{six_turns}") and not taken.contains("to redo")
+  undone = player.press("u")
+  for text in ["Turns 5,", "Points 20 of", "1 turn to redo"] { expect undone.contains(text) }
+  expect player.press("q").contains("★★★ 30 points in 15 turns")
+}
+
+type Burst = List<u8> where it.size <= 4
+type Bursts = List<Burst> where it.size <= 8
+
+test "no keys drop a turn but T, pressed on a screen that has the refusal" (bursts: Bursts) {
+  keys = ["T", "t", "T", "t", "?", " ", right, "\x1b[D", "v"]
+  var player = Player()
+  var screen = player.press("\r \r{each("", "u")}qv{right.repeat(3)}")
+  own = player.state.entries[0].game.parade.orders()
+  for burst in bursts {
+    typed = burst.map(pick => keys[pick % keys.size]).join("")
+    was_warned = screen.contains(refusal)
+    screen = player.press(typed)
+    is_dropped = player.state.entries[0].game.parade.orders() != own
+    if is_dropped { expect was_warned and typed.contains("T") }
+    if was_warned and typed.starts_with("T") { expect is_dropped }
+    if player.state.screen is :playing { return }
   }
 }
