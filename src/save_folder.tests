@@ -614,3 +614,13 @@ test "whichever call fails at the start, the menu names a copy exactly if the sa
     }
   })
 }
+
+test "a damaged save's copy is named on quitting, if the window never had room for the menu" {
+  on_a_machine(() => {
+    write_file(save_file, "junk")
+    game = launch()
+    game.process.resize(60, 24)
+    scenarios.wait(1s)
+    expect game.press("\x03").trim() == "stilts: {notice}" and read_file(first_copy) == "junk"
+  })
+}
