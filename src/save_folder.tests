@@ -624,3 +624,22 @@ test "a damaged save's copy is named on quitting, if the window never had room f
     expect game.press("\x03").trim() == "stilts: {notice}" and read_file(first_copy) == "junk"
   })
 }
+
+test "however a sitting ends, a moved save is named by the menu or else on the way out" {
+  run_as_written()
+  on_a_machine(() => {
+    write_file(save_file, "junk")
+    game = launch()
+    game.process.type_text(each("", "\r"))
+    for columns in [each(60, 80), each(60, 80)] {
+      game.process.resize(columns, 24)
+      scenarios.wait(1s)
+    }
+
+    was_shown = game.process.terminal_output().contains("damaged-1.json")
+    signal: unix.SignalKind? = each(:hup, :term, none)
+    if signal is some(kind) { game.process.signal(kind) } else { game.process.type_text("\x03") }
+    expect game.process.wait_for_exit(1s) is not none
+    expect game.screen().contains("damaged-1.json") != was_shown
+  })
+}
