@@ -28,8 +28,8 @@ None.
 13. A route's best parade never gets worse through play, and its stars never fall.
 14. Every turn that's played, taken back or redone, every takeover and every finish is saved before the
     screen shows it, or else the screen says "Not saved". There's never half a save.
-15. The game never writes over a save other than the one that this sitting last loaded or wrote, even a
-    damaged one, or one that it kept. It never moves a save without saying where.
+15. The game never writes over any save but the one that this sitting last loaded or wrote, not even a
+    damaged one, and never moves one without saying where.
 16. A parade that's taken over is exactly the one that was last drawn, up to that turn: places, poses,
     points, ropes and turns.
 17. Taking over never by itself earns a star or changes a best parade.
@@ -87,7 +87,8 @@ None.
   doesn't finish. That includes what the game never writes: a turn that changes nothing, a turn after the
   finish, and played or waiting turns that reach the finish.
 - The menu names the copy of a damaged save for the whole of that sitting. If the disk fails just after the
-  move, it says "Not saved" too, until a save works.
+  move, it says "Not saved" too, until a save works. If the window never has room for the menu, standard
+  error names the copy on quitting.
 - A save that fails is tried again at each change, and on quitting by `q`, Ctrl-C or a signal. If that
   last try fails, standard error says why.
 - If there's a save that can't be opened or set aside, or neither variable gives a folder, the whole

@@ -36,6 +36,7 @@ pub data App {
   saving: Saving = :done,
   // The name under which a damaged save was kept, as this sitting began.
   damaged_copy: Text? = none,
+  has_named_copy: Bool = false,
   screen: Screen = :menu,
   shows_help: Bool = false,
   // The player has asked for the chosen route's best parade, and it has none.

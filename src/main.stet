@@ -13,6 +13,7 @@ import ./carnival
 import ./save_folder { AlreadyRunning, Hold, Holding, NotSaved, SaveFolder }
 import ./terminal_tap { Tap, Tapped, Traffic }
 import ./view
+import ./wording
 
 // A file is only ever replaced after a look at what it holds, and none is removed.
 claim never uses files except [
@@ -65,6 +66,10 @@ fn play() -> u8 {
   var state = App(carnival.routes)
   exit_code = exit_code_for(run_on_screen(edit state, edit folder)) catch e {
     io.report(1, "stilts: can't use the terminal: {e}")
+  }
+
+  if state.damaged_copy is some(name) and not state.has_named_copy {
+    Log.line("stilts: {system.unquoted_line(wording.damaged_save(name))}")
   }
 
   if state.is_unsaved() {

@@ -31,7 +31,8 @@ pub fn show(edit state: App) {
   })
 
   if state.damaged_copy is some(name) {
-    ui.label("The save was damaged, so it was kept as {name}.", style: palette.bad, align: :center)
+    ui.label(wording.damaged_save(name), style: palette.bad, align: :center)
+    state.has_named_copy = true
   }
 
   if state.says_no_best {

@@ -5,6 +5,8 @@ import ./turn { Order, Refusal }
 
 pub const not_saved = "Not saved"
 
+pub fn damaged_save(name: Str) -> Text { "The save was damaged, so it was kept as {name}." }
+
 pub fn refusal(reason: Refusal) -> Text {
   match reason {
     :blocked(who) => "{who.title}'s way is blocked."
