@@ -39,8 +39,9 @@ pub fn Traffic.receive(edit self, bytes: [u8], now: MonotonicTime, max_batch: Si
   for byte in respell_shift_tab(bytes, follows_escape) {
     is_turn_key = turn_keys.has(byte) and @parser.bytes_to_end_paste() is none
     if is_turn_key { @has_turn_key = true }
-    if is_turn_key or batch.size == max_batch { @batches.push_back(replace(edit batch, [])) }
 
+    // Even an empty batch is kept, so that a window that has just been enlarged is drawn first.
+    if is_turn_key or batch.size == max_batch { @batches.push_back(replace(edit batch, [])) }
     batch.push(byte)
     @parser.push([byte])
     while @parser.next() is not none {}

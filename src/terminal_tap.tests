@@ -109,16 +109,17 @@ test "a refusal stays on the turn that was drawn" {
   })
 }
 
-// Returns the top row of each frame that the game has drawn.
-fn headings(game: Running) -> List<Text> {
-  var pane = tui.Pane.new(80, 24, 0), rows = List<Text>()
+// Returns the turns and points in the last frame of the solution's replay that the game drew.
+fn last_replay_score(game: Running) -> Text {
+  var pane = tui.Pane.new(80, 24, 0), score: Text? = none
   end_of_frame = "\x1b[?2026l"
   for frame in game.process.terminal_output().split_text(end_of_frame) {
     _ = pane.push("{frame}{end_of_frame}".bytes)
-    rows.push(pane.frame(0).text().cut('\n').0)
+    screen = pane.frame(0).text()
+    if screen.cut('\n').0.cut_text("rehearsal") is (_, some(rest)) { score = rest.trim() }
   }
 
-  rows
+  score else panic("the replay was never drawn")
 }
 
 table Cue         | keys: Str {
@@ -142,10 +143,7 @@ test "whatever keys come before t or with it, it takes the last replay frame tha
     for cue in earlier { _ = game.press(cue.keys) }
     keys = together.map(cue => cue.keys).join("") + "t"
     taken = if is_stalled { press_in_a_stall(game, keys) } else { game.press(keys) }
-    scores =
-      headings(game).filter_map(row => row.cut_text("rehearsal").1.map(rest => copy rest.trim()))
-    expect taken.contains("Enter move")
-    expect scores.last() is some(score) and taken.contains(score)
+    expect taken.contains("Enter move") and taken.contains(last_replay_score(game))
   })
 }
 
@@ -181,5 +179,18 @@ test "a T that's typed before the refusal is drawn, or while the rules cover it,
     _ = game.press("\r \rqv{right}{earlier}")
     expect game.press(together).contains(refusal)
     expect game.press("T").contains("What should Bea do?")
+  })
+}
+
+test "a turn that a small window hid is drawn before t takes it" {
+  on_a_machine(() => {
+    game = start_game()
+    watch_until(game, 1)
+    for (columns, keys) in [(60, ""), (80, "t")] {
+      game.process.resize(columns, 24)
+      _ = press_in_a_stall(game, keys)
+    }
+
+    expect game.screen().contains("Enter move") and game.screen().contains(last_replay_score(game))
   })
 }

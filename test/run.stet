@@ -153,6 +153,12 @@ fn take_over_in_a_stall() {
   _ = Exec.signal(child, :cont, false)
   wait_for(terminal, edit screen, "Enter move")
   wait_for(terminal, edit screen, score.trim())
+
+  // Go another way, and then give that up.
+  terminal.add("R \rqv{ahead}{ahead}t".bytes)
+  wait_for(terminal, edit screen, "Press Shift-T")
+  terminal.add("T".bytes)
+  wait_for(terminal, edit screen, "duck here, held by Gus")
   terminal.add("qq".bytes)
   expect_exit(child, terminal, 0)
 }
