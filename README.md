@@ -63,7 +63,8 @@ is unset or empty. The game writes nowhere else, and only one copy can run on th
 **To start over,** quit the game and delete `save.json`.
 
 - A damaged save is kept in the same folder as `damaged-1.json`, `damaged-2.json` and so on. The game
-  then starts afresh, and the menu gives the name.
+  then starts afresh, and the menu gives the name. If the game is killed before it can say so, or a failing
+  disk hides that the move was made, look for that name in the folder.
 - "Not saved" means that your latest turns aren't on disk. You can play on, and the game tries again at
   each turn and when you quit. If it still can't save, it then says why. If it couldn't open your save
   at the start, it leaves that alone, and saves nothing until it's started again.
@@ -131,8 +132,8 @@ keys, about what's drawn, or about files, so they don't show that a save on disk
 rule above is about crashes. The others say what's true if the game doesn't crash.
 
 ## What's only tested
-- **The keys:** which method each one calls, which dancer or route it chooses, and that the game looks
-  for the finish after a move.
+- **The keys:** which method each one calls, which dancer or route it chooses, that the game looks
+  for the finish after a move, and that the Linux console's Shift-Tab does just what xterm's does.
 - **The screens.** The street is read back square by square on every turn of every solution, and so is
   every judges' card. Each arrow, link, refusal and verdict has an example, as do the roster, the menu and
   the view from the curb. Both of the replay's pictures show a dancer who acts, however far off the others
@@ -141,11 +142,15 @@ rule above is about crashes. The others say what's true if the game doesn't cras
   the tips and the page of rules.
 - **Taking over:** that a replay is of the chosen route when `t` is pressed, and finishes on its last turn
   and no sooner. Each earlier turn of every solution is taken over, and compared with playing that far.
+  Frames are read back to check that `t` takes the last turn drawn, even after a stall or in a burst of keys,
+  and that `T` waits for the refusal to be drawn.
 - **A small window:** that every screen gives way to the request, that keys and replays wait, and that
   all is as it was afterward.
 - **Saving:** that each change is saved before it's shown, where the menu then points, which saves count as
   damaged, setting them aside, "Not saved", and keeping a second copy out. The whole program is run on a
-  simulated machine, where it's killed, loses power and has its disk fail in the middle of a save.
+  simulated machine, where it's killed, loses power and has its disk fail in the middle of a save. Other
+  saves are brought in between turns and at each step of writing. The compiler checks that a file is only
+  ever replaced by a call that looks at it first. Telling the game's own save from another is only tested.
 - **The six routes:** reading their pictures, and that they can be won. Each route's solution is typed in
   key by key, and has to earn three stars and be replayed as it was played.
 
