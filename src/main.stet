@@ -23,6 +23,7 @@ claim never uses files except [
   io.make_folders,
   io.rename_new,
   io.sync,
+  io.sync_parent,
 ]
 
 // Stilts Under the Banners: lead a troupe of stilt dancers down a street of low banners.

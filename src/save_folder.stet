@@ -122,7 +122,7 @@ fn load_from(path: Path, routes: [Route]) -> App {
     // It wasn't loaded, so it mustn't be written over if it's brought back.
     Holding.remember(none)
     name = set_aside(path)
-    io.sync(path) catch _ { saving = :failed }
+    io.sync_parent(save_in(path)) catch _ { saving = :failed }
     App { ..App(routes), damaged_copy: name }
   }
 
