@@ -3,18 +3,7 @@ import extra/tui
 import server/scenarios { HostProcess, becomes_true, start_command }
 import ./main
 
-pub const up = "\x1b[A"
-pub const down = "\x1b[B"
-pub const right = "\x1b[C"
-pub const left = "\x1b[D"
-pub const five_turns = "f\rd \rf\rf\rf\r"
-pub const six_turns = "{five_turns}.{right}\r"
-pub const last_six = "d \r{right}{up}\r d\rf\rf\rf\r"
 pub const save_file = "state/stilts/save.json"
-
-pub fn solution(detours: Size = 0) -> Text {
-  "{six_turns}{"{left}{left}\rf\r".repeat(detours)}f\rf\rf\r{last_six}"
-}
 
 pub fn on_a_machine(scene: fn()) {
   scenarios.run(main.main, autostart: false, settings: ["XDG_STATE_HOME=state"], scene)

@@ -1,11 +1,7 @@
 import ./carnival
 import ./formation { Formation }
+import ./keys { down, left, right, six_turns, up }
 import ./parade { Parade }
-
-const up = "\x1b[A"
-const down = "\x1b[B"
-const left = "\x1b[D"
-const right = "\x1b[C"
 
 fn screen_after(keys: Str, route_number: Int = 0, rows: Int = 24) -> Text {
   var game = Game(carnival.routes[route_number])
@@ -277,9 +273,6 @@ test "undo after an order to stand takes back only that order, and choosing isn'
   expect screen_after("f\r.u").contains(each("Turns 1,", "▶B4 Bea"))
   expect screen_after(each("f\r.uu", "f\r\tu")).contains("Turns 0,")
 }
-
-// On Ribbon Lane, the fifth of these earns Slant, and the sixth earns Pair.
-const six_turns = "f\rd \rf\rf\rf\r.{right}\r"
 
 test "r redoes one turn at a time, with its points and its rope" {
   undone = screen_after("{six_turns}uu")

@@ -1,5 +1,6 @@
 import ./board
 import ./carnival
+import ./keys { left, right }
 import ./parade { Parade }
 import ./route { Route }
 
@@ -47,9 +48,9 @@ test "Space pauses, and the arrows go a turn at a time" {
   var viewer = Viewer()
   _ = viewer.press(" ")
   expect viewer.wait_a_beat().contains("Turns 0,")
-  expect viewer.press("\x1b[D").contains("Turns 0,")
-  expect viewer.press("\x1b[C\x1b[C").contains("░b_")
-  expect viewer.press("\x1b[D").contains("Turns 1,") and viewer.wait_a_beat().contains("Turns 1,")
+  expect viewer.press(left).contains("Turns 0,")
+  expect viewer.press("{right}{right}").contains("░b_")
+  expect viewer.press(left).contains("Turns 1,") and viewer.wait_a_beat().contains("Turns 1,")
 }
 
 test "every turn of every rehearsal fits in 80 by 24, with the crowd's view below the map" {
@@ -65,7 +66,7 @@ test "the replay draws the turn that it's on, from above and from the curb, with
   var viewer = Viewer()
   walk = Parade.rehearsed(carnival.routes[0])
   for number, scene in walk.scenes() {
-    screen = viewer.press(if number == 0 { "" } else { "\x1b[C" })
+    screen = viewer.press(if number == 0 { "" } else { right })
     points = if number < 5 { 0 } else if number == 5 { 20 } else { 30 }
     expect screen.contains("Points {points} of 30")
 
@@ -97,12 +98,12 @@ test "the replay offers the keys that work, whether it's playing, paused or over
   var viewer = Viewer()
   expect viewer.press("").contains("Space pause  ←→ turn by turn  t take over  q go on")
   expect viewer.press(" ").contains("Space play  ←→ turn by turn  t take over  q go on")
-  expect viewer.press("\x1b[C".repeat(15)).contains("Space play  ←→ turn by turn  Enter go on")
+  expect viewer.press(right.repeat(15)).contains("Space play  ←→ turn by turn  Enter go on")
 }
 
 test "an arrow pauses a replay that's playing" {
   var viewer = Viewer()
-  stepped = viewer.press(each("\x1b[C", "\x1b[D"))
+  stepped = viewer.press(each(right, left))
   expect viewer.wait_a_beat() == stepped
 }
 
@@ -122,7 +123,7 @@ test "the crowd doesn't watch an empty street while two dancers go on ahead" {
   alley = Route { ..carnival.routes[2], rehearsal: Route("", "", "B..", [], turns).rehearsal }
   var viewer = Viewer()
   viewer.replay = Replay(Parade.rehearsed(alley))
-  (_, from_the_curb) = pictures_on(viewer.press("\x1b[C".repeat(25)), alley)
+  (_, from_the_curb) = pictures_on(viewer.press(right.repeat(25)), alley)
   expect from_the_curb.contains(each("C", "G"))
 }
 
@@ -138,7 +139,7 @@ test "both pictures show whoever acts, wherever the others are" (columns: [Colum
   walk.play(orders)
 
   var viewer = Viewer { replay: Replay(walk), session: ui.Session.new((80, 24)) }
-  (from_above, from_the_curb) = pictures_on(viewer.press("\x1b[C"), mall)
+  (from_above, from_the_curb) = pictures_on(viewer.press(right), mall)
   expect from_above.contains(initials[actor])
   expect from_the_curb.contains(initials[actor])
 }

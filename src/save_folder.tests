@@ -4,9 +4,11 @@ import io
 import sim
 import unix
 import server/scenarios { becomes_true, main_host, read_file, set_disk_fault, write_file }
+import ./keys {
+  down, lane_solution, late_pair, left, right, six_turns, up, with_detours, without_pair,
+}
 import ./machine {
-  Running, down, five_turns, last_six, launch, line_with, on_a_machine, opening_line, right,
-  save_file, sitting, six_turns, solution, start_game, up,
+  Running, launch, line_with, on_a_machine, opening_line, save_file, sitting, start_game,
 }
 import ./main
 
@@ -47,11 +49,10 @@ test "a kill, Ctrl-C or a closed window loses nothing that was shown" {
 
 test "the best parade is judged against earlier sittings" {
   on_a_machine(() => {
-    without_pair = "{five_turns}f\rf\r.{right}\rf\r{last_six}"
     for (keys, verdict, is_new_best, best) in [
       (copy without_pair, "★☆☆  20 of 30 points in 15", true, "★☆☆ 20 points in 15 turns"),
-      (solution(3), "★★☆  30 of 30 points in 21", true, "★★☆ 30 points in 21 turns"),
-      (solution(1), "★★★  30 of 30 points in 17", true, "★★★ 30 points in 17 turns"),
+      (with_detours(3), "★★☆  30 of 30 points in 21", true, "★★☆ 30 points in 21 turns"),
+      (with_detours(1), "★★★  30 of 30 points in 17", true, "★★★ 30 points in 17 turns"),
       (copy without_pair, "★☆☆  20 of 30 points in 15", false, "★★★ 30 points in 17 turns"),
     ] {
       replay = sitting(keys)
@@ -64,13 +65,13 @@ test "the best parade is judged against earlier sittings" {
 test "a finish outlasts a kill as its replay begins, and b replays it" {
   on_a_machine(() => {
     first = start_game()
-    expect first.press("\r{solution()}").contains("Here comes the parade!")
+    expect first.press("\r{lane_solution}").contains("Here comes the parade!")
     first.process.signal(:kill)
 
     game = start_game()
     best = "▶ Ribbon Lane 2 dancers ★★★ 30 points in 15 turns"
     expect line_with(game.screen(), "▶") == best
-    tie = game.press("\r{five_turns}f\r.{right}\rf\rf\r{last_six}")
+    tie = game.press("\r{late_pair}")
     expect tie.contains("30 of 30 points in 15 turns.") and not tie.contains("New best")
     sixth = game.press("q{up}\rf\rqb{right.repeat(6)}")
     expect sixth.contains("Turns 6,") and sixth.contains("The judges applaud! Pair +10")
@@ -378,7 +379,7 @@ fn saved_text() -> Text { read_file(save_file) else panic("there's no save") }
 
 // Returns a save in which Ribbon Lane has three stars, and leaves the folder with none.
 fn starred_save() -> Text {
-  _ = sitting(solution())
+  _ = sitting(lane_solution)
   contents = saved_text()
   scenarios.remove_file(save_file)
   contents

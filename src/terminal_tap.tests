@@ -2,12 +2,11 @@
 import sim
 import extra/tui
 import server/scenarios { main_host }
-import ./machine { Running, line_with, on_a_machine, opening_line, right, start_game, up }
+import ./keys { escape, left, right, up }
+import ./machine { Running, line_with, on_a_machine, opening_line, start_game }
 import ./main
 
 with scenarios
-
-const escape = "\x1b"
 
 test "Esc and Tab together choose the dancer before" {
   on_a_machine(() => {
@@ -40,9 +39,9 @@ test "Esc leaves if it's alone or before any other key, and that key then counts
 table Typed | bytes: Str {
   shift_tab | "\x1b[Z"
   tab       | "\t"
-  escape    | "\x1b"
+  escape    | escape
   enter     | "\r"
-  right     | "\x1b[C"
+  right     | right
   rules     | "?"
   watch     | "v"
 }
@@ -124,9 +123,9 @@ fn last_replay_score(game: Running) -> Text {
 
 table Cue         | keys: Str {
   pause           | " "
-  forward         | "\x1b[C"
-  back            | "\x1b[D"
-  glance_at_rules | "?\x1b"
+  forward         | right
+  back            | left
+  glance_at_rules | "?{escape}"
   watch_again     | "qv"
 }
 

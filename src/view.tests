@@ -1,10 +1,12 @@
 import ./carnival
 import ./dancer { Performer }
+import ./keys {
+  detour, down, escape, five_turns, keys_for, keys_to_play, lane_solution, last_nine, late_pair,
+  left, rehearsal_keys, right, six_turns, up, with_detours, without_pair,
+}
 import ./parade
 import ./turn { Order }
 
-const down = "\x1b[B"
-const right = "\x1b[C"
 const menu_keys = "↑↓ choose  Enter play  b best parade  v watch a solution  ? rules  q quit"
 
 type Player { state: App, session: ui.Session, can_save: Bool = true, saves_tried: Size = 0 }
@@ -37,24 +39,6 @@ fn Player.wait(edit self, time: Duration) -> Text {
   @press("")
 }
 
-table key_for(order: Order) -> Str {
-  :step(:here)  => "."
-  :step(:up)    => "\x1b[A"
-  :step(:down)  => "\x1b[B"
-  :step(:ahead) => "\x1b[C"
-  :step(:back)  => "\x1b[D"
-  :duck(:here)  => "x"
-  :duck(:up)    => "w"
-  :duck(:down)  => "s"
-  :duck(:ahead) => "d"
-  :duck(:back)  => "a"
-  :arm          => " "
-}
-
-fn rehearsal_keys(number: Int) -> Text {
-  carnival.routes[number].rehearsal.map(orders => orders.map(key_for).join("") + "\r").join("")
-}
-
 test "every route can be won from the keyboard, and the replay is what was played" {
   var player = Player()
   for number, route in carnival.routes {
@@ -63,15 +47,15 @@ test "every route can be won from the keyboard, and the replay is what was playe
     expect player.press("").contains("New best!")
     expect player.state.screen is :replay(replay, _)
       and replay.parade == parade.Parade.rehearsed(route)
-    expect player.press("\x1b[C".repeat(route.rehearsal.size) + "\r").count("★★★") == number + 1
+    expect player.press(right.repeat(route.rehearsal.size) + "\r").count("★★★") == number + 1
   }
 }
 
 test "a worse parade doesn't take away a star" {
   var player = Player()
-  _ = player.press("\r{rehearsal_keys(0)}q\x1b[A\r")
-  dawdling = "\x1b[D.\r\x1b[C.\r".repeat(3)
-  expect player.press(dawdling + rehearsal_keys(0)).contains("★★☆  30 of 30 points in 21 turns.")
+  _ = player.press("\r{lane_solution}q{up}\r")
+  dawdling = "{left}.\r{right}.\r".repeat(3)
+  expect player.press(dawdling + lane_solution).contains("★★☆  30 of 30 points in 21 turns.")
   expect player.press("q").contains("★★★")
 }
 
@@ -79,8 +63,8 @@ test "q leaves a parade where it is, and quits only from the menu" {
   var player = Player()
   expect player.press("\rf\rq").contains("1 turn in") and not player.session.has_quit()
   expect player.press("{down}\r").contains("Turns 0,")
-  _ = player.press("\x1b")
-  expect player.press("\x1b[A\r").contains("Turns 1,")
+  _ = player.press(escape)
+  expect player.press("{up}\r").contains("Turns 1,")
   _ = player.press("qq")
   expect player.session.has_quit()
 }
@@ -100,7 +84,7 @@ test "any keys can be pressed, on a screen of any size" (
 ) {
   set_time_limit(120s)
   var player = Player()
-  _ = player.press(each("", "v", "\r", "\x1b[A\r"))
+  _ = player.press(each("", "v", "\r", "{up}\r"))
 
   // Most generated sizes are too small to play in, so half of them are given enough room.
   (least_columns, least_rows) = if has_room { (80, 23) } else { (0, 0) }
@@ -118,12 +102,12 @@ test "the rules fit on a screen, take no orders, and lead back to the parade" {
   before = player.press("\rf\rd")
   page = player.press("?w")
   expect page.contains("as you like.") and not page.contains("…")
-  expect player.press(each("\r", "q", "?", "\x1b")) == before
+  expect player.press(each("\r", "q", "?", escape)) == before
 }
 
 test "marching on past the finish doesn't skip the replay" {
   var player = Player()
-  expect player.press("\r{rehearsal_keys(0)}f\rf\r").contains("Here comes the parade!")
+  expect player.press("\r{lane_solution}f\rf\r").contains("Here comes the parade!")
 }
 
 test "the menu gives each route its own troupe, stars and progress" {
@@ -144,8 +128,8 @@ test "v shows the chosen route's solution, and watching all of it leaves the par
   _ = player.press("{down}\rf\rdq")
   before = copy player.state
   expect player.press("v").contains("Bakers' Row: rehearsal")
-  expect player.press("\x1b[C".repeat(23)).contains("The troupe takes a bow.")
-  _ = player.press(each("\r", "q", "\x1b"))
+  expect player.press(right.repeat(23)).contains("The troupe takes a bow.")
+  _ = player.press(each("\r", "q", escape))
   expect player.state == before
 }
 
@@ -161,23 +145,19 @@ test "the menu pictures the chosen route's troupe, and names its keys" {
 
 test "one turn too many on the arrow keys doesn't skip the replay" {
   var player = Player()
-  expect player.press("\r{rehearsal_keys(0)}\x1b[C\x1b[C\r").contains("Ribbon Lane: replay")
+  expect player.press("\r{lane_solution}{right}{right}\r").contains("Ribbon Lane: replay")
 }
 
 test "no turns typed after the finish end the replay before its bow" (turns: List<List<Order>>) {
   var player = Player()
-  _ = player.press("\r{rehearsal_keys(0)}")
+  _ = player.press("\r{lane_solution}")
   for orders in turns {
-    screen = player.press(orders.map(key_for).join(""))
+    screen = player.press(keys_for(orders))
     has_bowed = screen.contains("The troupe takes a bow.")
     expect player.press("\r").contains("Ribbon Lane: replay") != has_bowed
     if has_bowed { return }
   }
 }
-
-// The first six turns of Ribbon Lane's solution, and the other nine.
-const six_turns = "f\rd \rf\rf\rf\r.\x1b[C\r"
-const nine_turns = "f\rf\rf\rd \r\x1b[C\x1b[A\r d\rf\rf\rf\r"
 
 test "each route keeps its own waiting turns, and a finished parade leaves none" {
   var player = Player()
@@ -185,16 +165,15 @@ test "each route keeps its own waiting turns, and a finished parade leaves none"
   bakers = player.press("{six_turns}Rq{down}\r")
   expect bakers.contains("Bakers' Row") and player.press("r") == bakers
 
-  expect player.press("q\x1b[A\r").contains("Ribbon Lane: 6 turns to redo")
-  expect player.press("rrrrrr{nine_turns}").contains("★★★  30 of 30 points in 15 turns.")
-  expect player.press("q\x1b[A\r") == lane and player.press("r") == lane
+  expect player.press("q{up}\r").contains("Ribbon Lane: 6 turns to redo")
+  expect player.press("rrrrrr{last_nine}").contains("★★★  30 of 30 points in 15 turns.")
+  expect player.press("q{up}\r") == lane and player.press("r") == lane
 }
 
 test "the replay has no turn that was taken back and not redone" {
   var player = Player()
-  detour = "\x1b[D\x1b[D\rf\r".repeat(6)
   back = each("u".repeat(12), "Rrrrrrr")
-  _ = player.press("\r{six_turns}{detour}{back}{nine_turns}")
+  _ = player.press("\r{six_turns}{detour.repeat(6)}{back}{last_nine}")
   expect player.state.screen is :replay(replay, _)
     and replay.parade == parade.Parade.rehearsed(carnival.routes[0])
 }
@@ -203,7 +182,7 @@ const request = "80 by 24 is needed. Please enlarge the window."
 
 test "a small window asks for room, takes no keys, and leaves the parade as it was" {
   var player = Player()
-  before = player.press("\r{six_turns}\x1b[C")
+  before = player.press("\r{six_turns}{right}")
   expect player.resize(each((79, 24), (80, 22), (60, 24))).trim() == request
   for key in ["\r", "R", "q"] { expect player.press(key).trim() == request }
   _ = player.resize((1, 1))
@@ -215,14 +194,7 @@ test "a small window asks for room, takes no keys, and leaves the parade as it w
 test "every screen gives way in a small window, and none of its keys does anything" {
   var player = Player()
   before = player.press(
-    each(
-      "",
-      "?",
-      "v",
-      "\r{six_turns}ud",
-      "\r{six_turns}{nine_turns}",
-      "\r{six_turns}{nine_turns}q\x1b[Ab",
-    )
+    each("", "?", "v", "\r{six_turns}ud", "\r{lane_solution}", "\r{lane_solution}q{up}b")
   )
   state = copy player.state
   events = player.session.active_events()
@@ -248,7 +220,7 @@ test "a key that comes straight after a resize goes by the new size" {
 
 test "a replay waits in a small window, and then goes on" {
   var player = Player()
-  _ = player.press(each("v", "\r{six_turns}{nine_turns}"))
+  _ = player.press(each("v", "\r{lane_solution}"))
   before = player.wait(500ms)
   expect before.contains("Turns 1,")
   _ = player.resize((60, 24))
@@ -273,7 +245,7 @@ test "the request wraps in a narrow window, and keeps its size in a tiny one" {
 
 test "at 80 by 23, Grand Avenue has its whole troupe, card and keys, and the waiting turns" {
   var player = Player((80, 23))
-  screen = player.press("\x1b[A\rf\ru")
+  screen = player.press("{up}\rf\ru")
   for who in Performer.all { expect screen.contains("{who.title} {who.height}m  stand") }
   expect screen.contains("Block +15") and screen.contains("Terraces +35")
   expect screen.count("●  ●  ●           2  3  4") == 2
@@ -285,19 +257,10 @@ test "at 80 by 23, Grand Avenue has its whole troupe, card and keys, and the wai
   expect rules.contains("Redo (r)") and rules.contains("play another.") and not rules.contains("…")
 }
 
-const five_turns = "f\rd \rf\rf\rf\r"
-const last_six = "d \r\x1b[C\x1b[A\r d\rf\rf\rf\r"
-
-// Each of these is Ribbon Lane in 15 turns. One leaves out the Pair, and one shows it a turn late.
-const without_pair = "{five_turns}f\rf\r.\x1b[C\rf\r{last_six}"
-const late_pair = "{five_turns}f\r.\x1b[C\rf\rf\r{last_six}"
-
-fn with_detours(count: Size) -> Text { six_turns + "\x1b[D\x1b[D\rf\r".repeat(count) + nine_turns }
-
 // Walks Ribbon Lane from the menu, and comes back to it there. Returns the replay's first screen.
 fn Player.finish(edit self, keys: Str) -> Text {
   replay = @press("\r{keys}")
-  _ = @press("q\x1b[A")
+  _ = @press("q{up}")
   replay
 }
 
@@ -318,7 +281,7 @@ test "more points make a new best, and then fewer turns, and the replay is of th
 
 test "in a tie, the older parade stays the best" {
   var player = Player()
-  _ = player.finish(with_detours(0))
+  _ = player.finish(lane_solution)
   replay = player.finish(late_pair)
   expect replay.contains("30 of 30 points in 15 turns.") and not replay.contains("New best")
   expect player.state.entries[0].best == Frozen.of(parade.Parade.rehearsed(carnival.routes[0]))
@@ -326,27 +289,27 @@ test "in a tie, the older parade stays the best" {
 
 test "b replays the best parade, and comes back to the same route with nothing changed" {
   var player = Player()
-  _ = player.finish(with_detours(0))
+  _ = player.finish(lane_solution)
   _ = player.finish(late_pair)
   menu = player.press("\rf\rq")
   before = copy player.state
   expect player.press("b").contains("Ribbon Lane: best parade")
   expect player.wait(500ms).contains("Turns 1,")
-  sixth = player.press("\x1b[C".repeat(5))
+  sixth = player.press(right.repeat(5))
   expect sixth.contains("Turns 6,") and sixth.contains("The judges applaud! Pair +10")
-  expect not player.press("\x1b[C").contains("applaud")
+  expect not player.press(right).contains("applaud")
   expect player.press("\r").contains("Turns 7,") and not player.press("").contains("New best")
 
-  expect player.press(each("q", "\x1b", "\x1b[C".repeat(8) + "\r")) == menu
+  expect player.press(each("q", escape, right.repeat(8) + "\r")) == menu
   expect player.state == before and menu.contains("▶ Ribbon Lane") and menu.contains("1 turn in")
 }
 
 test "b says if there's no finished parade, which watching the solution doesn't give" {
   var player = Player()
-  menu = player.press("{down}v{"\x1b[C".repeat(23)}\r")
+  menu = player.press("{down}v{right.repeat(23)}\r")
   expect menu.contains("▶ Bakers' Row") and not menu.contains("★")
   expect player.press("b").contains("Bakers' Row has no finished parade yet.")
-  _ = player.press(each("{down}\x1b[A", "\rq", "vq"))
+  _ = player.press(each("{down}{up}", "\rq", "vq"))
   expect player.press("") == menu
 }
 
@@ -358,8 +321,8 @@ test "the menu counts the waiting turns, even at the start" {
 
 // Gives Grand Avenue a best parade, and another that's 16 turns in with 12 waiting.
 fn Player.walk_grand_avenue(edit self) -> Text {
-  turns = carnival.routes[5].rehearsal[..28].map(orders => orders.map(key_for).join("") + "\r")
-  @press("\x1b[A\r{rehearsal_keys(5)}q\x1b[A\r{turns.join("")}{"u".repeat(12)}")
+  turns = keys_to_play(carnival.routes[5].rehearsal[..28])
+  @press("{up}\r{rehearsal_keys(5)}q{up}\r{turns}{"u".repeat(12)}")
 }
 
 test "at 80 by 23, the menu has Grand Avenue's whole line, and every key" {
@@ -395,14 +358,14 @@ test "each turn that's played, taken back or redone asks for a save, and marks i
   _ = player.press("\rf\rq{down}\rf\r")
   expect player.saves_tried == 2 and player.state.last_walked == 1
   (keys, changes) = each(("d \r", 1), ("u", 1), ("R", 1), ("ur", 2), ("ud\x7fr", 2), ("d \rR", 2))
-  _ = player.press("q\x1b[A\r{keys}")
+  _ = player.press("q{up}\r{keys}")
   expect player.saves_tried == 2 + changes and player.state.last_walked == 0
 }
 
 test "keys that change no parade ask for no save, and don't mark their route" {
   var player = Player()
-  _ = player.press("{down}\rf\rq\x1b[A")
-  _ = player.press(each("\ru", "\rR", "\rr", "\r\r", "\rd\r", "\rfu", "\r?q", "v\x1b[C", "b"))
+  _ = player.press("{down}\rf\rq{up}")
+  _ = player.press(each("\ru", "\rR", "\rr", "\r\r", "\rd\r", "\rfu", "\r?q", "v{right}", "b"))
   expect player.saves_tried == 1 and player.state.last_walked == 1
 }
 
@@ -410,7 +373,7 @@ test "the menu, the playing screen and every replay say Not saved, until a save 
   var player = Player((80, 23))
   player.can_save = false
   expect player.press("\r{six_turns}").contains("Not saved")
-  for keys in [nine_turns, "q", "\x1b[Ab", "qv", "q\r"] {
+  for keys in [last_nine, "q", "{up}b", "qv", "q\r"] {
     screen = player.press(keys)
     expect screen.contains("Not saved") and not screen.contains("…")
   }
@@ -501,7 +464,7 @@ test "the best parade stays as it is when it's taken over, until a better ending
   var player = Player()
   _ = player.finish(without_pair)
   expect player.press("b{right.repeat(5)}tq").contains("★☆☆ 20 points in 15 turns  5 turns in")
-  replay = player.press("\r.{right}\r{nine_turns}")
+  replay = player.press("\r.{right}\r{last_nine}")
   for text in ["Turns 0,", "New best", "★★★  30 of 30 points in 15 turns."] {
     expect replay.contains(text)
   }
@@ -519,13 +482,13 @@ test "a solution that's taken over can be the best, and its replay is taken over
 
 test "t isn't offered on a replay's last turn, and does nothing there" {
   var player = Player()
-  _ = player.press(each("v", "\r{without_pair}", "\r{without_pair}q\x1b[Ab"))
+  _ = player.press(each("v", "\r{without_pair}", "\r{without_pair}q{up}b"))
   for _ in 0..15 { _ = player.wait(500ms) }
   last = player.press("")
   before = copy player.state
   expect last.contains("Turns 15,") and not last.contains("take over")
   expect player.press("t") == last and player.state == before
-  expect player.press("\x1b[D").contains("t take over")
+  expect player.press(left).contains("t take over")
   _ = player.press("q")
   expect player.state.entries == before.entries
 }
@@ -540,7 +503,7 @@ test "t does nothing on the menu, the playing screen or the rules, even over a r
 
 test "on turn 0, t opens the route at its start, and marks it" {
   var player = Player()
-  taken = player.press("{down}v{right}\x1b[Dt")
+  taken = player.press("{down}v{right}{left}t")
   expect taken == Player().press("{down}\r") and player.press("r") == taken
   expect player.saves_tried == 1 and player.state.last_walked == 1
 }
@@ -559,7 +522,7 @@ const refusal = "You'd lose your own turns. Press Shift-T to drop them and take 
 
 test "t is refused where it would lose a turn, and the replay pauses to say why" {
   var player = Player((80, 23))
-  _ = player.finish(with_detours(0))
+  _ = player.finish(lane_solution)
   _ = player.press("\r{five_turns}f\r{each("", "u", "R")}dq{each("v", "b")}{right.repeat(6)} ")
   before = copy player.state
   saves = player.saves_tried
@@ -568,13 +531,13 @@ test "t is refused where it would lose a turn, and the replay pauses to say why"
   expect refused.contains("Turns 6,") and player.wait(500ms) == refused
   expect player.state == App { ..before, screen: player.state.screen }
   expect player.saves_tried == saves
-  expect not player.press(each(" ", right, "\x1b[D", "qv")).contains(refusal)
+  expect not player.press(each(" ", right, left, "qv")).contains(refusal)
 }
 
 test "after a refusal, t works before the parades part, or once the route has started over" {
   var player = Player()
   expect player.press("\r{five_turns}f\rqv{right.repeat(6)}t").contains(refusal)
-  earlier = player.press("\x1b[Dt")
+  earlier = player.press("{left}t")
   expect earlier.contains("Turns 5,") and earlier.contains("1 turn to redo")
   expect player.press("Rf\rqv{right.repeat(6)}t") == Player().press("\r{six_turns}")
 }
@@ -614,7 +577,7 @@ test "a takeover agrees with plain lists of orders, and loses none of the route'
 
 test "T drops the route's turns only while the refusal is showing, and keeps its best parade" {
   var player = Player()
-  _ = player.finish(with_detours(0))
+  _ = player.finish(lane_solution)
   own = player.press("\r{five_turns}f\rf\r")
   expect own.contains("Turns 7,") and own.contains("Points 20 of")
   entries = copy player.state.entries
@@ -624,7 +587,7 @@ test "T drops the route's turns only while the refusal is showing, and keeps its
     expect player.press("T") == screen and player.state.entries == entries
   }
 
-  expect player.press("\x1b[Dt").contains(refusal)
+  expect player.press("{left}t").contains(refusal)
   taken = player.press("T")
   expect taken == Player().press("\r{six_turns}") and not taken.contains("to redo")
   undone = player.press("u")
@@ -636,7 +599,7 @@ type Burst = List<u8> where it.size <= 4
 type Bursts = List<Burst> where it.size <= 8
 
 test "no keys drop a turn but T, pressed on a screen that has the refusal" (bursts: Bursts) {
-  keys = ["T", "t", "T", "t", "?", " ", right, "\x1b[D", "v"]
+  keys = ["T", "t", "T", "t", "?", " ", right, left, "v"]
   var player = Player()
   var screen = player.press("\r \r{each("", "u")}qv{right.repeat(3)}")
   own = player.state.entries[0].game.parade.orders()
