@@ -32,6 +32,13 @@ pub fn start_game() -> Running {
   game
 }
 
+// Starts the solution's replay from the menu, and lets it run until it has just drawn this turn.
+pub fn Running.watch_until(self, turn: Size) {
+  @process.type_text("v")
+  scenarios.wait(500ms * turn + 100ms)
+  expect @screen().contains("Turns {turn},")
+}
+
 // Goes back to the menu if need be, and quits. Returns what was printed after the screen closed.
 pub fn Running.quit(self) -> Text {
   @process.type_text(if @screen().contains("q quit") { "q" } else { "qq" })

@@ -5,7 +5,8 @@ import sim
 import unix
 import server/scenarios { becomes_true, main_host, read_file, set_disk_fault, write_file }
 import ./keys {
-  down, lane_solution, late_pair, left, right, six_turns, up, with_detours, without_pair,
+  down, lane_solution, late_pair, left, rehearsal_keys, right, six_turns, up, with_detours,
+  without_pair,
 }
 import ./machine {
   Running, launch, line_with, on_a_machine, opening_line, save_file, sitting, start_game,
@@ -86,6 +87,17 @@ test "a finish outlasts a kill as its replay begins, and b replays it" {
   })
 }
 
+test "after the last route's finish the menu offers the first, but the next start doesn't" {
+  on_a_machine(() => {
+    game = start_game()
+    game.process.type_text("{up}\r{rehearsal_keys(5)}")
+    expect becomes_true(10s, () => game.screen().contains("Grand Avenue: replay"))
+    expect line_with(game.press("q"), "▶") == "▶ Ribbon Lane 2 dancers ☆☆☆"
+    expect game.quit() == ""
+    expect opening_line() == "▶ Grand Avenue 6 dancers ★★★ 190 points in 44 turns"
+  })
+}
+
 test "each damaged save is kept under a name of its own, which the menu gives" {
   on_a_machine(() => {
     _ = sitting(six_turns)
@@ -113,6 +125,38 @@ test "with no terminal, a damaged save is left for a sitting that can name it" {
   on_a_machine(() => {
     write_file(save_file, "junk")
     expect scenarios.run_command("").exit_code == 1 and read_file(save_file) == "junk"
+  })
+}
+
+test "the menu names a damaged save's copy for the whole sitting, and not in the next" {
+  on_a_machine(() => {
+    write_file(save_file, "junk")
+    game = start_game()
+    menu = game.press("\rf\rq")
+    expect menu.contains("1 turn in") and menu.contains(notice) and not menu.contains("Not saved")
+    expect game.quit() == ""
+
+    next = start_game().screen()
+    expect next.contains("1 turn in") and not next.contains("damaged")
+  })
+}
+
+test "--help and an unknown option are answered, and leave a damaged save alone" {
+  on_a_machine(() => {
+    write_file(save_file, "junk")
+    help = scenarios.run_command("--help")
+    expect help.exit_code == 0 and help.stdout.starts_with("usage: stilts")
+    expect scenarios.run_command("--bogus") == scenarios.CommandResult {
+      exit_code: 2,
+      stderr: "stilts: unknown option --bogus (see --help)\n",
+    }
+
+    // With no terminal the save would be left alone anyway.
+    for (option, exit_code) in [("--help", 0), ("--bogus", 2)] {
+      expect scenarios.run_command(option, has_terminal: true).exit_code == exit_code
+    }
+
+    expect main_host().edit_disk(disk => disk.files.size) == 1 and read_file(save_file) == "junk"
   })
 }
 

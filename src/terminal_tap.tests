@@ -66,13 +66,6 @@ test "either spelling of Shift-Tab does the same, among any keys and however it'
   })
 }
 
-// Starts the solution's replay from the menu, and lets it run until it has just drawn this turn.
-fn watch_until(game: Running, turn: Size) {
-  game.process.type_text("v")
-  scenarios.wait(500ms * turn + 100ms)
-  expect game.screen().contains("Turns {turn},")
-}
-
 // Types the keys while the game is stalled for longer than a beat. Returns the screen afterward.
 fn press_in_a_stall(game: Running, keys: Str) -> Text {
   sim.set_max_delay(0ms)  // A real read returns a waiting key at once, and a fake one takes 2 ms.
@@ -86,7 +79,7 @@ test "t takes the turn that was drawn, even if the replay has stalled past its n
   on_a_machine(() => {
     game = start_game()
     (turn, points, is_stalled) = each((1, 0, true), (14, 30, true), (6, 30, false))
-    watch_until(game, turn)
+    game.watch_until(turn)
     taken = if is_stalled { press_in_a_stall(game, "t") } else { game.press("t") }
     for text in ["Enter move", "Turns {turn},", "Points {points} of"] {
       expect taken.contains(text)
@@ -102,7 +95,7 @@ test "a refusal stays on the turn that was drawn" {
     game = start_game()
     _ = game.press("\r \rq")
     turn = each(1, 14)
-    watch_until(game, turn)
+    game.watch_until(turn)
     refused = press_in_a_stall(game, "t")
     expect refused.contains("You'd lose your own turns.") and refused.contains("Turns {turn},")
   })
@@ -138,7 +131,7 @@ test "whatever keys come before t or with it, it takes the last replay frame tha
 ) {
   on_a_machine(() => {
     game = start_game()
-    watch_until(game, 1)
+    game.watch_until(1)
     for cue in earlier { _ = game.press(cue.keys) }
     keys = together.map(cue => cue.keys).join("") + "t"
     taken = if is_stalled { press_in_a_stall(game, keys) } else { game.press(keys) }
@@ -184,7 +177,7 @@ test "a T that's typed before the refusal is drawn, or while the rules cover it,
 test "a turn that a small window hid is drawn before t takes it" {
   on_a_machine(() => {
     game = start_game()
-    watch_until(game, 1)
+    game.watch_until(1)
     for (columns, keys) in [(60, ""), (80, "t")] {
       game.process.resize(columns, 24)
       _ = press_in_a_stall(game, keys)

@@ -1,9 +1,11 @@
+import server/scenarios
 import ./carnival
 import ./dancer { Performer }
 import ./keys {
   detour, down, escape, five_turns, keys_for, keys_to_play, lane_solution, last_nine, late_pair,
   left, rehearsal_keys, right, six_turns, up, with_detours, without_pair,
 }
+import ./machine { on_a_machine, start_game }
 import ./parade
 import ./turn { Order }
 
@@ -69,6 +71,18 @@ test "q leaves a parade where it is, and quits only from the menu" {
   expect player.session.has_quit()
 }
 
+test "a route's orders outlast a replay and a turn on another route" with scenarios {
+  on_a_machine(() => {
+    game = start_game()
+    lane = game.press("\rf\rd")
+    for text in ["Turns 1,", "Bea 4m  duck ahead", "▶G2 Gus"] { expect lane.contains(text) }
+    _ = game.press("qv{right}q")
+    expect game.press("{down}\rf\rq{up}\r") == lane
+    undone = game.press("u")
+    expect undone.contains("Turns 1,") and undone.contains("▶B4 Bea 4m  stand")
+  })
+}
+
 test "watching a rehearsal earns nothing" {
   var player = Player()
   expect player.press("v").contains("Ribbon Lane: rehearsal")
@@ -103,6 +117,31 @@ test "the rules fit on a screen, take no orders, and lead back to the parade" {
   page = player.press("?w")
   expect page.contains("as you like.") and not page.contains("…")
   expect player.press(each("\r", "q", "?", escape)) == before
+}
+
+test "a replay waits under the rules, and then goes on by itself" with scenarios {
+  on_a_machine(() => {
+    game = start_game()
+    game.watch_until(2)
+    game.process.type_text("?")
+    scenarios.wait(2s)
+    resumed = game.press("\r")
+    expect resumed.contains("Turns 2,") and resumed.contains("Space pause")
+    scenarios.wait(100ms)
+    expect game.screen().contains("Turns 3,")
+  })
+}
+
+test "Esc does nothing on the menu, and q on the rules only leads back to it" with scenarios {
+  on_a_machine(() => {
+    game = start_game()
+    menu = game.screen()
+    expect game.press(escape) == menu
+    expect game.press("?").contains("How to play")
+    expect game.press("q") == menu and game.process.exit_code() is none
+    game.process.type_text("q")
+    expect game.process.wait_for_exit(1s) == 0
+  })
 }
 
 test "marching on past the finish doesn't skip the replay" {
@@ -593,6 +632,24 @@ test "T drops the route's turns only while the refusal is showing, and keeps its
   undone = player.press("u")
   for text in ["Turns 5,", "Points 20 of", "1 turn to redo"] { expect undone.contains(text) }
   expect player.press("q").contains("★★★ 30 points in 15 turns")
+}
+
+test "T does nothing in a small window, and works once the refusal is back" with scenarios {
+  on_a_machine(() => {
+    game = start_game()
+    refused = game.press("\r \rqv{right}{right}t")
+    expect refused.contains(refusal)
+    game.process.resize(60, 24)
+    for key in ["", "T"] { expect game.press(key).trim() == request }
+    game.process.resize(80, 24)
+    expect game.press("") == refused
+    taken = game.press("T")
+    for text in ["Enter move", "Turns 2,", "Bea 4m  duck here, held by Gus"] {
+      expect taken.contains(text)
+    }
+
+    expect not taken.contains("to redo")
+  })
 }
 
 type Burst = List<u8> where it.size <= 4
