@@ -4,12 +4,7 @@ import ./parade { Parade, has_taken_over, is_as_good, would_lose_a_turn }
 import ./replay { Replay, has_just_begun }
 import ./route { Route }
 
-pub type Screen =
-  | menu
-  | playing
-  | replay(Replay, is_new_best: Bool)
-  | best(Replay)
-  | rehearsal(Replay)
+pub type Screen = menu | playing | replay(Replay)
 
 // `best` is the best parade that has been finished on this route. It's shared, since the screen
 // copies the whole app at every key.
@@ -75,24 +70,26 @@ pub fn App.is_unsaved(self) -> Bool { @saving is not :done }
 pub fn App.watch_rehearsal(edit self) {
   require @chosen < @entries.size
   claim identical(self, App { ..old self, screen: @screen })
-  claim @screen is :rehearsal(replay)
+  claim @screen is :replay(replay)
+    and replay.kind is :rehearsal
     and identical(replay.parade.route, @entries[@chosen].game.parade.route)
 
-  @screen = :rehearsal(Replay(Parade.rehearsed(@entries[@chosen].game.parade.route)))
+  @screen = :replay(Replay(Parade.rehearsed(@entries[@chosen].game.parade.route), :rehearsal))
 }
 
 pub fn App.watch_best(edit self) {
   require @chosen < @entries.size
   claim if @entries[@chosen].best is some(best) {
     identical(self, App { ..old self, screen: @screen })
-      and @screen is :best(replay)
+      and @screen is :replay(replay)
+      and replay.kind is :best
       and has_just_begun(replay, best)
   } else {
     identical(self, App { ..old self, says_no_best: true })
   }
 
   match @entries[@chosen].best {
-    some(best) => @screen = :best(Replay(best.value))
+    some(best) => @screen = :replay(Replay(best.value, :best))
     none => @says_no_best = true
   }
 }
@@ -110,7 +107,8 @@ pub fn App.replay_if_finished(edit self) {
 
   claim if walked.is_finished() {
     Entry { game, best } = @entries[@chosen]
-    @screen is :replay(replay, is_new_best)
+    @screen is :replay(replay)
+      and replay.kind is :just_finished(is_new_best)
       and has_just_begun(replay, walked)
       and is_new_best == not (before.best is some(earlier) and is_as_good(earlier, walked))
       and best is some(kept)
@@ -137,7 +135,7 @@ pub fn App.replay_if_finished(edit self) {
   if not entry.game.parade.is_finished() { return }
   is_new_best = if entry.best is some(best) { entry.game.parade.beats(best) } else { true }
   if is_new_best { entry.best = Frozen.of(entry.game.parade) }
-  @screen = :replay(Replay(entry.game.parade), is_new_best)
+  @screen = :replay(Replay(entry.game.parade, :just_finished(is_new_best)))
   entry.game = Game(entry.game.parade.route)
 }
 
@@ -150,14 +148,14 @@ pub fn App.take_over(edit self) {
     at == @chosen or identical(@entries[at], (old @entries)[at])
   }
 
-  claim if old @screen is :replay(watched, _) | :best(watched) | :rehearsal(watched) {
+  claim if old @screen is :replay(watched) {
     on_show = watched.parade.up_to(watched.turn)
     game = @entries[@chosen].game
     if on_show.is_finished() {
       identical(self, old self)
     } else if would_lose_a_turn(own, on_show) {
       identical(self, App { ..old self, screen: @screen })
-        and @screen is :replay(paused, _) | :best(paused) | :rehearsal(paused)
+        and @screen is :replay(paused)
         and paused.turn == watched.turn
         and paused.has_refused
         and not paused.is_playing
@@ -182,7 +180,7 @@ pub fn App.take_over(edit self) {
       and @entries[at].stars() == before.stars()
   }
 
-  :replay(replay, _) | :best(replay) | :rehearsal(replay) = edit @screen else return
+  :replay(replay) = edit @screen else return
   shown = replay.parade.up_to(replay.turn)
   if shown.is_finished() { return }
   taken = @entries[@chosen].game.parade.taking_over(shown) else return replay.refuse_takeover()
@@ -193,7 +191,7 @@ pub fn App.take_over(edit self) {
 pub fn App.take_over_anyway(edit self) {
   require @chosen < @entries.size
   claim @chosen == old @chosen and @entries.size == (old @entries).size
-  claim if old @screen is :replay(watched, _) | :best(watched) | :rehearsal(watched)
+  claim if old @screen is :replay(watched)
       and watched.has_warned
       and not watched.parade.up_to(watched.turn).is_finished() {
     game = @entries[@chosen].game
@@ -215,7 +213,7 @@ pub fn App.take_over_anyway(edit self) {
       and @entries[at].stars() == before.stars()
   }
 
-  :replay(replay, _) | :best(replay) | :rehearsal(replay) = @screen else return
+  :replay(replay) = @screen else return
   if not replay.has_warned { return }
   shown = replay.parade.up_to(replay.turn)
   if not shown.is_finished() { @play_on(shown) }
@@ -231,16 +229,17 @@ fn App.play_on(edit self, take taken: Parade) {
 pub fn App.note_keys_arrived(edit self) {
   claim identical(self, App { ..old self, screen: @screen })
 
-  :replay(replay, _) | :best(replay) | :rehearsal(replay) = edit @screen else return
+  :replay(replay) = edit @screen else return
   replay.note_keys_arrived(is_covered: @shows_help)
 }
 
 // Goes back to the menu. After the replay that follows a finish, that offers the next route.
 pub fn App.leave(edit self) {
   claim identical(@entries, old @entries) and @screen is :menu
-  claim old @screen is :replay(_, _) or @chosen == old @chosen
+  claim (old @screen is :replay(watched) and watched.kind is :just_finished(_))
+    or @chosen == old @chosen
 
-  if @screen is :replay(_, _) { @choose_next(1) }
+  if @screen is :replay(replay) and replay.kind is :just_finished(_) { @choose_next(1) }
   @screen = :menu
   @says_no_best = false
 }

@@ -1,8 +1,12 @@
 // Steps through a finished parade.
 import ./parade { Parade, Scene }
 
+// Which parade is being watched: one that has just finished, its route's best, or its solution.
+pub type ReplayKind = just_finished(is_new_best: Bool) | best | rehearsal
+
 pub type Replay {
   pub readonly parade: Parade,
+  pub readonly kind: ReplayKind,
   pub readonly turn: Size = 0,
   pub readonly is_playing: Bool = true,
   // The player has just tried to take over, and would have lost turns of their own.
@@ -13,12 +17,12 @@ pub type Replay {
   claim @has_refused or not @has_warned
   claim every method except [note_keys_arrived] { old @has_warned or not @has_warned }
   claim @turn < @parade.scenes().size
-  claim every method { identical(@parade, old @parade) }
+  claim every method { identical(@parade, old @parade) and @kind == old @kind }
 
-pub fn Replay.new(take parade: Parade) -> Replay {
-  claim has_just_begun(result, old parade)
+pub fn Replay.new(take parade: Parade, kind: ReplayKind) -> Replay {
+  claim has_just_begun(result, old parade) and result.kind == kind
 
-  Replay { parade }
+  Replay { parade, kind }
 }
 
 pub spec fn has_just_begun(replay: Replay, parade: Parade) -> Bool {

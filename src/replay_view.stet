@@ -4,12 +4,12 @@ import extra/tui { Style }
 import ./curbside
 import ./palette
 import ./play_view
-import ./replay { Replay }
+import ./replay { Replay, ReplayKind }
 import ./wording
 
 const beat = 500ms
 
-pub fn show(edit replay: Replay, title: Str, is_unsaved: Bool = false, is_held: Bool = false) {
+pub fn show(edit replay: Replay, is_unsaved: Bool = false, is_held: Bool = false) {
   if replay.is_playing and ui.every("beat", beat) and not is_held { replay.tick() }
   if ui.is_pressed(:char(' ')) { replay.toggle() }
   if ui.is_pressed(:left) { replay.step_back() }
@@ -17,7 +17,7 @@ pub fn show(edit replay: Replay, title: Str, is_unsaved: Bool = false, is_held: 
 
   route = replay.parade.route
   scene = replay.scene()
-  play_view.scoreboard("{route.name}: {title}", route, scene, replay.turn)
+  play_view.scoreboard("{route.name}: {title(replay.kind)}", route, scene, replay.turn)
   play_view.street(route, scene, scene.troupe.holding_orders(), none, replay.focus())
   tone = if replay.has_refused { palette.bad } else { Style { ..palette.gold, bold: true } }
   ui.label(commentary(replay), style: tone, align: :center)
@@ -28,6 +28,13 @@ pub fn show(edit replay: Replay, title: Str, is_unsaved: Bool = false, is_held: 
 
   ui.label(wording.verdict(replay.parade), style: Style { bold: true }, align: :center)
   play_view.legend(keys(replay), is_unsaved)
+}
+
+table title(kind: ReplayKind) -> Str {
+  :just_finished(true)  => "replay. New best!"
+  :just_finished(false) => "replay"
+  :best                 => "best parade"
+  :rehearsal            => "rehearsal"
 }
 
 fn keys(replay: Replay) -> List<(Str, Str)> {

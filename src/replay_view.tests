@@ -6,9 +6,9 @@ import ./route { Route }
 
 type Viewer { replay: Replay, session: ui.Session }
 
-fn Viewer.new() -> Viewer {
+fn Viewer.new(take walk: Parade = Parade.rehearsed(carnival.routes[0])) -> Viewer {
   var viewer = Viewer {
-    replay: Replay(Parade.rehearsed(carnival.routes[0])),
+    replay: Replay(walk, :just_finished(is_new_best: false)),
     session: ui.Session.new((80, 24)),
   }
 
@@ -18,9 +18,7 @@ fn Viewer.new() -> Viewer {
 
 fn Viewer.press(edit self, keys: Str) -> Text {
   @session.send_keys(keys)
-  @session
-    .render((edit provider) => with ui.View = edit provider { show(edit @replay, "replay") })
-    .text()
+  @session.render((edit provider) => with ui.View = edit provider { show(edit @replay) }).text()
 }
 
 fn Viewer.wait_a_beat(edit self) -> Text {
@@ -54,8 +52,7 @@ test "Space pauses, and the arrows go a turn at a time" {
 }
 
 test "every turn of every rehearsal fits in 80 by 24, with the crowd's view below the map" {
-  var viewer = Viewer()
-  viewer.replay = Replay(Parade.rehearsed(carnival.routes[each(0..carnival.routes.size)]))
+  var viewer = Viewer(Parade.rehearsed(carnival.routes[each(0..carnival.routes.size)]))
   while not viewer.replay.is_at_end() {
     screen = viewer.wait_a_beat()
     expect screen.contains("▾") and screen.contains("go on") and not screen.contains("…")
@@ -81,8 +78,7 @@ test "the replay draws the turn that it's on, from above and from the curb, with
 
 test "a replay applauds each figure of every stand once" {
   course = carnival.routes[each(0..carnival.routes.size)]
-  var viewer = Viewer(), applauded = List<Text>()
-  viewer.replay = Replay(Parade.rehearsed(course))
+  var viewer = Viewer(Parade.rehearsed(course)), applauded = List<Text>()
   while not viewer.replay.is_at_end() {
     screen = viewer.wait_a_beat()
     (_, some(rest)) = screen.cut_text("The judges applaud! ") else continue
@@ -121,8 +117,7 @@ test "the crowd doesn't watch an empty street while two dancers go on ahead" {
     ..>. .d+. .>>. .>^. .>>. .>>. .>>.
     """
   alley = Route { ..carnival.routes[2], rehearsal: Route("", "", "B..", [], turns).rehearsal }
-  var viewer = Viewer()
-  viewer.replay = Replay(Parade.rehearsed(alley))
+  var viewer = Viewer(Parade.rehearsed(alley))
   (_, from_the_curb) = pictures_on(viewer.press(right.repeat(25)), alley)
   expect from_the_curb.contains(each("C", "G"))
 }
@@ -138,7 +133,7 @@ test "both pictures show whoever acts, wherever the others are" (columns: [Colum
   orders[actor] = each(:step(:ahead), :step(:back), :arm)
   walk.play(orders)
 
-  var viewer = Viewer { replay: Replay(walk), session: ui.Session.new((80, 24)) }
+  var viewer = Viewer(walk)
   (from_above, from_the_curb) = pictures_on(viewer.press(right), mall)
   expect from_above.contains(initials[actor])
   expect from_the_curb.contains(initials[actor])

@@ -42,20 +42,14 @@ fn show_screen(edit state: App, holds_replay: Bool) {
   match edit state.screen {
     :menu => return menu_view.show(edit state)
     :playing => play(edit state)
-    :replay(replay, is_new_best) => {
-      title = if is_new_best { "replay. New best!" } else { "replay" }
-      replay_view.show(edit replay, title, is_unsaved, holds_replay)
-    }
-    :best(replay) => replay_view.show(edit replay, "best parade", is_unsaved, holds_replay)
-    :rehearsal(replay) => replay_view.show(edit replay, "rehearsal", is_unsaved, holds_replay)
+    :replay(replay) => replay_view.show(edit replay, is_unsaved, holds_replay)
   }
 
   if ui.is_pressed(:char('t')) { state.take_over() }
   if ui.is_pressed(:char('T')) { state.take_over_anyway() }
 
   // Enter waits for a replay's last turn, so that a move too many at the finish doesn't skip it.
-  is_over =
-    state.screen is :replay(replay, _) | :best(replay) | :rehearsal(replay) and replay.is_at_end()
+  is_over = state.screen is :replay(replay) and replay.is_at_end()
   if is_leaving() or (is_over and ui.is_pressed(:enter)) { state.leave() }
 }
 

@@ -47,7 +47,8 @@ test "every route can be won from the keyboard, and the replay is what was playe
     expect player.press("").contains("▶ {route.name}")
     expect player.press("\r" + rehearsal_keys(number)).contains("{route.name}: replay")
     expect player.press("").contains("New best!")
-    expect player.state.screen is :replay(replay, _)
+    expect player.state.screen is :replay(replay)
+      and replay.kind is :just_finished(_)
       and replay.parade == parade.Parade.rehearsed(route)
     expect player.press(right.repeat(route.rehearsal.size) + "\r").count("★★★") == number + 1
   }
@@ -213,7 +214,8 @@ test "the replay has no turn that was taken back and not redone" {
   var player = Player()
   back = each("u".repeat(12), "Rrrrrrr")
   _ = player.press("\r{six_turns}{detour.repeat(6)}{back}{last_nine}")
-  expect player.state.screen is :replay(replay, _)
+  expect player.state.screen is :replay(replay)
+    and replay.kind is :just_finished(_)
     and replay.parade == parade.Parade.rehearsed(carnival.routes[0])
 }
 
@@ -495,7 +497,7 @@ test "taking over any turn of any solution is the same as playing that far" {
     edit game = played.entries[number].game
     for order in orders { game.give(order) }
     game.go()
-    if edit watching.screen is :rehearsal(replay) { replay.tick() }
+    if edit watching.screen is :replay(replay) { replay.tick() }
   }
 }
 
@@ -600,7 +602,7 @@ test "a takeover agrees with plain lists of orders, and loses none of the route'
   own = before.parade.orders()
   shown = solution[..watched % 15]
   state.watch_rehearsal()
-  if edit state.screen is :rehearsal(replay) {
+  if edit state.screen is :replay(replay) {
     for _ in shown { replay.tick() }
   }
 
@@ -610,7 +612,7 @@ test "a takeover agrees with plain lists of orders, and loses none of the route'
     expect state.screen is :playing and after.parade.turns() == shown.size
     expect after.parade.orders() == if own.size > shown.size { own[..] } else { shown }
   } else {
-    expect state.screen is :rehearsal(_) and after == before
+    expect state.screen is :replay(replay) and replay.kind is :rehearsal and after == before
   }
 }
 
