@@ -157,7 +157,7 @@ pub fn App.take_over(edit self) {
       identical(self, App { ..old self, screen: @screen })
         and @screen is :replay(paused)
         and paused.turn == watched.turn
-        and paused.has_refused
+        and paused.refusal is not :absent
         and not paused.is_playing
     } else {
       has_taken_over(own, on_show, game.parade)
@@ -187,12 +187,12 @@ pub fn App.take_over(edit self) {
   @play_on(taken)
 }
 
-// Takes over in place of the route's own turns, if the player has been warned that they'd be lost.
+// Takes over in place of the route's own turns, if the player has seen that they'd be lost.
 pub fn App.take_over_anyway(edit self) {
   require @chosen < @entries.size
   claim @chosen == old @chosen and @entries.size == (old @entries).size
   claim if old @screen is :replay(watched)
-      and watched.has_warned
+      and watched.refusal is :seen
       and not watched.parade.up_to(watched.turn).is_finished() {
     game = @entries[@chosen].game
     identical(game.parade, watched.parade.up_to(watched.turn))
@@ -214,7 +214,7 @@ pub fn App.take_over_anyway(edit self) {
   }
 
   :replay(replay) = @screen else return
-  if not replay.has_warned { return }
+  if replay.refusal is not :seen { return }
   shown = replay.parade.up_to(replay.turn)
   if not shown.is_finished() { @play_on(shown) }
 }

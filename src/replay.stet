@@ -4,18 +4,18 @@ import ./parade { Parade, Scene }
 // Which parade is being watched: one that has just finished, its route's best, or its solution.
 pub type ReplayKind = just_finished(is_new_best: Bool) | best | rehearsal
 
+// Whether `t` has just been refused, since the player would have lost turns of their own. The
+// refusal is `seen` if it was on the screen when the latest keys were pressed, and else `unseen`.
+pub type TakeoverRefusal = absent | unseen | seen
+
 pub type Replay {
   pub readonly parade: Parade,
   pub readonly kind: ReplayKind,
   pub readonly turn: Size = 0,
   pub readonly is_playing: Bool = true,
-  // The player has just tried to take over, and would have lost turns of their own.
-  pub readonly has_refused: Bool = false,
-  // That refusal was on the screen when the latest keys were pressed.
-  pub readonly has_warned: Bool = false,
+  pub readonly refusal: TakeoverRefusal = :absent,
 }
-  claim @has_refused or not @has_warned
-  claim every method except [note_keys_arrived] { old @has_warned or not @has_warned }
+  claim every method except [note_keys_arrived] { old @refusal == :seen or @refusal != :seen }
   claim @turn < @parade.scenes().size
   claim every method { identical(@parade, old @parade) and @kind == old @kind }
 
@@ -67,7 +67,7 @@ pub fn Replay.step_forward(edit self) {
 
   @tick()
   @is_playing = false
-  @clear_refusal()
+  @refusal = :absent
 }
 
 pub fn Replay.step_back(edit self) {
@@ -75,7 +75,7 @@ pub fn Replay.step_back(edit self) {
 
   if @turn > 0 { @turn -= 1 }
   @is_playing = false
-  @clear_refusal()
+  @refusal = :absent
 }
 
 // Pauses or carries on. At the end, it starts again.
@@ -85,22 +85,20 @@ pub fn Replay.toggle(edit self) {
 
   if @is_at_end() { @turn = 0 }
   @is_playing = not @is_playing
-  @clear_refusal()
+  @refusal = :absent
 }
 
 // Pauses, so that there's time to read why it can't be taken over.
 pub fn Replay.refuse_takeover(edit self) {
   @is_playing = false
-  @has_refused = true
+  if @refusal is :absent { @refusal = :unseen }
 }
 
 pub fn Replay.note_keys_arrived(edit self, is_covered: Bool) {
-  claim identical(self, Replay { ..old self, has_warned: @has_refused and not is_covered })
+  claim identical(self, Replay { ..old self, refusal: @refusal })
+  claim (@refusal == :absent) == (old @refusal == :absent)
+  claim (@refusal == :seen) == (old @refusal != :absent and not is_covered)
 
-  @has_warned = @has_refused and not is_covered
-}
-
-fn Replay.clear_refusal(edit self) {
-  @has_refused = false
-  @has_warned = false
+  if @refusal is :absent { return }
+  @refusal = if is_covered { :unseen } else { :seen }
 }

@@ -19,7 +19,7 @@ pub fn show(edit replay: Replay, is_unsaved: Bool = false, is_held: Bool = false
   scene = replay.scene()
   play_view.scoreboard("{route.name}: {title(replay.kind)}", route, scene, replay.turn)
   play_view.street(route, scene, scene.troupe.holding_orders(), none, replay.focus())
-  tone = if replay.has_refused { palette.bad } else { Style { ..palette.gold, bold: true } }
+  tone = if replay.refusal is :absent { Style { ..palette.gold, bold: true } } else { palette.bad }
   ui.label(commentary(replay), style: tone, align: :center)
   is_cheering = applause(replay) is not none or replay.is_at_end()
   ui.canvas((edit frame) => {
@@ -51,7 +51,7 @@ fn applause(replay: Replay) -> Text? {
 }
 
 fn commentary(replay: Replay) -> Text {
-  if replay.has_refused {
+  if replay.refusal is not :absent {
     return "You'd lose your own turns. Press Shift-T to drop them and take over."
   }
 
