@@ -1,11 +1,11 @@
+import ./moves { give_and_go }
+
 // Bea is one step from a low banner, and Cal is beside her.
 fn at_a_banner() -> Game { Game(Route("Lane", "", "B1...\nC1...", [])) }
 
 fn with_bea_under_it() -> Game {
   var game = at_a_banner()
-  game.give(:duck(:ahead))
-  game.give(:arm)
-  game.go()
+  give_and_go(edit game, [:duck(:ahead), :arm])
   game
 }
 
@@ -90,10 +90,7 @@ type Preparation = give(Order) | give_everyone(Order) | carry_on | next | choose
 
 test "undo takes back a turn only if no order has been given since" (steps: List<Preparation>) {
   var start = with_bea_under_it()
-  if each(false, true) {
-    for order in [Order.step(:ahead), :step(:here)] { start.give(order) }
-    start.go()
-  }
+  if each(false, true) { give_and_go(edit start, [:step(:ahead), :step(:here)]) }
 
   var game = copy start, has_ordered = false
   for step in steps {
@@ -127,9 +124,7 @@ test "a game agrees with plain lists of the turns played and waiting" (actions: 
   for action in opening + actions {
     match action {
       :play(for_bea, for_cal) => {
-        game.give(for_bea)
-        game.give(for_cal)
-        game.go()
+        give_and_go(edit game, [for_bea, for_cal])
         if game.has_stumbled {
           game.undo()  // This takes back only the orders.
         } else {

@@ -1,6 +1,7 @@
 import ./carnival
 import ./formation { Formation }
 import ./keys { down, left, right, six_turns, up }
+import ./moves { give_and_go }
 import ./parade { Parade }
 
 fn screen_after(keys: Str, route_number: Int = 0, rows: Int = 24) -> Text {
@@ -125,10 +126,7 @@ test "a card with points left stays up until the last dancer has passed its stan
 // Returns the game after the first turns of a route's rehearsal.
 fn rehearsed_game(route_number: Int, turns: Int) -> Game {
   var game = Game(carnival.routes[route_number])
-  for orders in carnival.routes[route_number].rehearsal[..turns] {
-    for order in orders { game.give(order) }
-    game.go()
-  }
+  for orders in carnival.routes[route_number].rehearsal[..turns] { give_and_go(edit game, orders) }
 
   game
 }

@@ -2,7 +2,7 @@ import ./board
 import ./carnival
 import ./keys { left, right }
 import ./parade { Parade }
-import ./route { Route }
+import ./route { Route, read_turns }
 
 type Viewer { replay: Replay, session: ui.Session }
 
@@ -116,7 +116,7 @@ test "the crowd doesn't watch an empty street while two dancers go on ahead" {
     >^>> >>>^ +d+d ^>^> d+d+ >>>> >>>^ ..^> v>>v .<>. .v.. .>v. .>.. .>>. .>>. .+d. .+d. .+w.
     ..>. .d+. .>>. .>^. .>>. .>>. .>>.
     """
-  alley = Route { ..carnival.routes[2], rehearsal: Route("", "", "B..", [], turns).rehearsal }
+  alley = Route { ..carnival.routes[2], rehearsal: read_turns(turns) }
   var viewer = Viewer(Parade.rehearsed(alley))
   (_, from_the_curb) = pictures_on(viewer.press(right.repeat(25)), alley)
   expect from_the_curb.contains(each("C", "G"))

@@ -31,7 +31,7 @@ pub data Route {
 const finish_width = 2
 
 // The picture is a street's, with each dancer's initial on the square where they start. The
-// rehearsal has a word for each turn, in which each dancer has a symbol that `read_order` knows.
+// rehearsal is for `read_turns`.
 pub fn Route.new(
   name: Str,
   tip: Str,
@@ -52,8 +52,12 @@ pub fn Route.new(
 
   troupe = Troupe.new(dancers) catch _ { panic("each initial has a square to itself") }
   street = Street.from_picture(ground)
-  turns = rehearsal.words().map(word => word.char_list().map(read_order))
-  Route { name, tip, street, troupe, stands, rehearsal: turns }
+  Route { name, tip, street, troupe, stands, rehearsal: read_turns(rehearsal) }
+}
+
+// The text has a word for each turn, in which each dancer has a symbol that `read_order` knows.
+pub fn read_turns(text: Str) -> List<List<Order>> {
+  text.words().map(word => word.char_list().map(read_order))
 }
 
 fn read_order(symbol: Char) -> Order {

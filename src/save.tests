@@ -1,12 +1,12 @@
 import ./carnival
+import ./moves { give_and_go }
 
 const ahead: List<Order> = [:step(:ahead), :step(:ahead)]
 const solution = carnival.routes[0].rehearsal
 
 fn App.play(edit self, orders: [Order]) {
   edit game = @entries[@chosen].game
-  for order in orders { game.give(order) }
-  game.go()
+  give_and_go(edit game, orders)
   if game.has_stumbled { game.undo() }  // This takes back only the orders.
   @replay_if_finished()
   @screen = :menu

@@ -6,6 +6,7 @@ import ./keys {
   left, rehearsal_keys, right, six_turns, up, with_detours, without_pair,
 }
 import ./machine { on_a_machine, start_game }
+import ./moves { give_and_go }
 import ./parade
 import ./turn { Order }
 
@@ -495,8 +496,7 @@ test "taking over any turn of any solution is the same as playing that far" {
     expect taken == played
 
     edit game = played.entries[number].game
-    for order in orders { game.give(order) }
-    game.go()
+    give_and_go(edit game, orders)
     if edit watching.screen is :replay(replay) { replay.tick() }
   }
 }
@@ -593,8 +593,7 @@ test "a takeover agrees with plain lists of orders, and loses none of the route'
   var state = App(carnival.routes)
   edit game = state.entries[0].game
   for orders in solution[..opening % 15] + strays.map(((bea, gus)) => [bea, gus]) {
-    for order in orders { game.give(order) }
-    game.go()
+    give_and_go(edit game, orders)
   }
 
   for _ in 0..undone % 16 { game.undo() }

@@ -1,5 +1,6 @@
 import ./carnival
 import ./judging { Award }
+import ./route { read_turns }
 
 test refusal {
   :blocked(:cal)       => "Cal's way is blocked."
@@ -43,7 +44,7 @@ test "two awards on one turn are both named, and an old one never is" {
 // Bea and Gus walk Ribbon Lane by these turns, which are written as a rehearsal's are.
 fn verdict_after(turns: Str) -> Text {
   var walk = Parade(carnival.routes[0])
-  for orders in Route("", "", "B..", [], turns).rehearsal { walk.play(orders) }
+  for orders in read_turns(turns) { walk.play(orders) }
   verdict(walk)
 }
 
