@@ -11,6 +11,7 @@ import extra/term_ui as ui
 import ./app { App }
 import ./carnival
 import ./save_folder { AlreadyRunning, Hold, Holding, NotSaved, SaveFolder }
+import ./shift_tab { Respeller, Respelling }
 import ./terminal_tap { Tap, Tapped, Traffic }
 import ./view
 import ./wording
@@ -87,5 +88,5 @@ table exit_code_for(ending: ui.Ending) -> u8 {
 
 pub fn main() -> u8 {
   _ = cli.read<Options>("stilts") catch e { return cli.report(e) }
-  with Holding = Hold(), Tapped = Traffic() { play() }
+  with Holding = Hold(), Respelling = Respeller(), Tapped = Traffic() { play() }
 }

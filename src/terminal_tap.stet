@@ -5,6 +5,7 @@
 import screen_io { ScreenIo }
 import tasks
 import extra/tui
+import ./shift_tab { Respelling }
 
 // The library draws from a task of its own, so the tap keeps its state behind a port.
 pub shared port Tapped = Traffic { receive, take_arrival, next_batch, set_drawing, holds_replay }
@@ -16,27 +17,20 @@ pub type Traffic {
   has_turn_key: Bool = false,
   has_arrival: Bool = false,
   is_drawing: Bool = false,
-  // When the last read arrived, if it ended with Esc.
-  escape_time: MonotonicTime? = none,
   // This only tells keys from pasted text, which mustn't cost a frame for each letter t.
   parser: tui.InputParser = tui.InputParser.new(64),
 }
 
 pub fn Traffic.new() -> Traffic { Traffic {} }
 
-// How long the library waits after Esc for the rest of a key.
-const escape_wait = 50ms
-
 // A replay has to be on a turn that's been drawn when it's taken over, or covered by the rules.
 const turn_keys = ascii_set("t?")
 
-pub fn Traffic.receive(edit self, bytes: [u8], now: MonotonicTime, max_batch: Size) {
-  follows_escape = @escape_time is some(time) and now - time < escape_wait
-  @escape_time = if bytes.ends_with("\x1b") { now } else { none }
+pub fn Traffic.receive(edit self, keys: [u8], max_batch: Size) {
   @has_arrival = true
 
   var batch = List<u8>()
-  for byte in respell_shift_tab(bytes, follows_escape) {
+  for byte in keys {
     is_turn_key = turn_keys.has(byte) and @parser.bytes_to_end_paste() is none
     if is_turn_key { @has_turn_key = true }
 
@@ -48,12 +42,6 @@ pub fn Traffic.receive(edit self, bytes: [u8], now: MonotonicTime, max_batch: Si
   }
 
   @batches.push_back(batch)
-}
-
-// The Linux console sends Shift-Tab as Esc and Tab, and the library only knows it as Esc [ Z.
-fn respell_shift_tab(bytes: [u8], follows_escape: Bool) -> List<u8> {
-  keys = bytes.replace("\x1b\t", "\x1b[Z")
-  if follows_escape and keys.starts_with("\t") { concat(["[Z", keys[1..]]) } else { keys }
 }
 
 // Returns true once for each read from the terminal, before any of its keys is handled.
@@ -87,7 +75,7 @@ pub Tap is ScreenIo {
       if Tapped.next_batch() is some(keys) { return :bytes(keys) }
       input = read_before_timers(max_bytes)
       :bytes(bytes) = input else return input
-      Tapped.receive(bytes, Clock.monotonic(), max_bytes)
+      Tapped.receive(Respelling.respell(bytes, Clock.monotonic()), max_bytes)
     }
   }
 }
