@@ -10,9 +10,9 @@ import terminal
 import extra/term_ui as ui
 import ./app { App }
 import ./carnival
+import ./pacing { PacedScreen, Pacer, Pacing }
 import ./save_folder { AlreadyRunning, Hold, Holding, NotSaved, SaveFolder }
 import ./shift_tab { Respeller, Respelling }
-import ./terminal_tap { Tap, Tapped, Traffic }
 import ./view
 import ./wording
 
@@ -41,10 +41,10 @@ fn run_on_screen(edit state: App, edit folder: SaveFolder) -> ui.Ending {
   (ending, received) = terminal.full_screen(time_to_stop, screen => with ScreenIo = screen.io() {
     // Loading waits for the terminal, so that a damaged save isn't moved with no menu to say so.
     state = folder.load(carnival.routes)
-    with ScreenIo = Tap {} {
+    with ScreenIo = PacedScreen {} {
       ui.run(edit state, options, (edit draft, edit provider) => with ui.View = edit provider {
-        if Tapped.take_arrival() { draft.note_keys_arrived() }
-        view.show(edit draft, Tapped.holds_replay())
+        if Pacing.take_arrival() { draft.note_keys_arrived() }
+        view.show(edit draft, Pacing.skips_beat())
         if draft.saving is :due { save_change(edit draft, folder) }
       })
     }
@@ -88,5 +88,5 @@ table exit_code_for(ending: ui.Ending) -> u8 {
 
 pub fn main() -> u8 {
   _ = cli.read<Options>("stilts") catch e { return cli.report(e) }
-  with Holding = Hold(), Respelling = Respeller(), Tapped = Traffic() { play() }
+  with Holding = Hold(), Respelling = Respeller(), Pacing = Pacer() { play() }
 }

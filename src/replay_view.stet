@@ -9,8 +9,8 @@ import ./wording
 
 const beat = 500ms
 
-pub fn show(edit replay: Replay, is_unsaved: Bool = false, is_held: Bool = false) {
-  if replay.is_playing and ui.every("beat", beat) and not is_held { replay.tick() }
+pub fn show(edit replay: Replay, is_unsaved: Bool = false, skips_beat: Bool = false) {
+  if replay.is_playing and ui.every("beat", beat) and not skips_beat { replay.tick() }
   if ui.is_pressed(:char(' ')) { replay.toggle() }
   if ui.is_pressed(:left) { replay.step_back() }
   if ui.is_pressed(:right) { replay.step_forward() }

@@ -10,12 +10,12 @@ import ./replay_view
 const min_columns = 80
 const min_rows = 23
 
-pub fn show(edit state: App, holds_replay: Bool = false) {
+pub fn show(edit state: App, skips_beat: Bool = false) {
   ui.with_size((columns, rows) => {
     if columns < min_columns or rows < min_rows {
       ask_for_room()
     } else {
-      show_screen(edit state, holds_replay)
+      show_screen(edit state, skips_beat)
     }
   })
 }
@@ -28,7 +28,7 @@ fn ask_for_room() {
   ui.text("80 by 24 is needed. Please enlarge the window.")
 }
 
-fn show_screen(edit state: App, holds_replay: Bool) {
+fn show_screen(edit state: App, skips_beat: Bool) {
   if state.shows_help {
     if is_leaving() or ui.is_pressed(:enter) or ui.is_pressed(:char('?')) {
       state.shows_help = false
@@ -42,7 +42,7 @@ fn show_screen(edit state: App, holds_replay: Bool) {
   match edit state.screen {
     :menu => return menu_view.show(edit state)
     :playing => play(edit state)
-    :replay(replay) => replay_view.show(edit replay, is_unsaved, holds_replay)
+    :replay(replay) => replay_view.show(edit replay, is_unsaved, skips_beat)
   }
 
   if ui.is_pressed(:char('t')) { state.take_over() }

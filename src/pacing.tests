@@ -81,11 +81,11 @@ test "whatever keys come before t or with it, it takes the last replay frame tha
 }
 
 test "a t that's typed waits for a frame, and one that's pasted doesn't" {
-  var traffic = Traffic()
+  var pacer = Pacer()
   paste = "\x1b[200~stilts\x1b[201~"
-  traffic.receive("{paste}t", 100)
-  expect traffic.next_batch() == paste.bytes and traffic.next_batch() == "t".bytes
-  expect traffic.holds_replay() and traffic.next_batch() is none and not traffic.holds_replay()
+  pacer.receive("{paste}t", 100)
+  expect pacer.next_batch() == paste.bytes and pacer.next_batch() == "t".bytes
+  expect pacer.skips_beat() and pacer.next_batch() is none and not pacer.skips_beat()
 }
 
 const refusal = "You'd lose your own turns. Press Shift-T to drop them and take over."
