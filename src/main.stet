@@ -10,8 +10,10 @@ import terminal
 import extra/term_ui as ui
 import ./app { App }
 import ./carnival
+import ./folder_lock { FolderLock, Locking }
+import ./own_save { OwnSave, Owning }
 import ./pacing { PacedScreen, Pacer, Pacing }
-import ./save_folder { AlreadyRunning, Hold, Holding, NotSaved, SaveFolder }
+import ./save_folder { AlreadyRunning, NotSaved, SaveFolder }
 import ./shift_tab { Respeller, Respelling }
 import ./view
 import ./wording
@@ -88,5 +90,7 @@ table exit_code_for(ending: ui.Ending) -> u8 {
 
 pub fn main() -> u8 {
   _ = cli.read<Options>("stilts") catch e { return cli.report(e) }
-  with Holding = Hold(), Respelling = Respeller(), Pacing = Pacer() { play() }
+  with Locking = FolderLock(), Owning = OwnSave(), Respelling = Respeller(), Pacing = Pacer() {
+    play()
+  }
 }

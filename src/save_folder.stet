@@ -1,8 +1,9 @@
-// The folder that has the save. One copy of the game holds it at a time.
-import file_changes { Snapshot }
+// The folder that has the save: finding it, loading from it, and setting a damaged save aside.
 import io
 import settings
 import ./app { App }
+import ./folder_lock
+import ./own_save { Owning, read_any_save }
 import ./route { Route }
 import ./save
 
@@ -12,51 +13,13 @@ pub type SaveFolder = at(Path) | unusable(why: Text)
 pub data AlreadyRunning {}
 pub data NotSaved { why: Text }
 
-// The view saves from a task of its own, so it reaches the hold through a port.
-pub shared port Holding = Hold { keep, is_on, remember, note_attempt, knows }
-
-pub type Hold {
-  lock: io.Lock? = none,
-  folder: io.Stat? = none,
-  // The save that this sitting last loaded or wrote.
-  contents: List<u8>? = none,
-  // A later one that it tried to write, which may have reached the disk even if that failed.
-  attempt: List<u8>? = none,
-}
-
-pub fn Hold.new() -> Hold { Hold {} }
-
-pub fn Hold.keep(edit self, take lock: io.Lock, folder: io.Stat?) {
-  @lock = lock
-  @folder = folder
-}
-
-pub fn Hold.is_on(self, folder: io.Stat) -> Bool {
-  @folder is some(held) and held.is_same_file(folder)
-}
-
-pub fn Hold.remember(edit self, take contents: List<u8>?) {
-  @contents = contents
-  @attempt = none
-}
-
-pub fn Hold.note_attempt(edit self, take contents: List<u8>) { @attempt = contents }
-
-pub fn Hold.knows(self, contents: [u8]) -> Bool {
-  (@contents is some(known) and known == contents)
-    or (@attempt is some(tried) and tried == contents)
-}
-
-// A copy that has just been killed may take a moment to let go.
-const time_to_let_go = 500ms
-
-// Finds the folder and takes hold of it if it can. Fails with `AlreadyRunning` if another copy has.
+// Finds the folder and locks it if it can. Fails with `AlreadyRunning` if another copy has.
 pub fn SaveFolder.open() -> SaveFolder {
   found = find_folder() catch e { return :unusable("{e}") }
   path = found else return :unusable("neither XDG_STATE_HOME nor HOME is set")
 
   // Any other trouble is met again by the next save, which reports it.
-  Holding.keep(lock_folder(path, time_to_let_go), io.stat(path)) catch e {
+  folder_lock.acquire(path) catch e {
     if e.reason is :busy { fail AlreadyRunning {} }
   }
 
@@ -67,40 +30,7 @@ fn find_folder() -> Path? {
   settings.path("XDG_STATE_HOME/stilts") else settings.path("HOME/.local/state/stilts")
 }
 
-fn lock_folder(path: Path, wait: Duration) -> io.Lock {
-  if not io.exists(path) { io.make_folders(path) }
-  io.lock("{path}/", wait)
-}
-
-fn is_held(path: Path) -> Bool { io.stat(path) is some(folder) and Holding.is_on(folder) }
-
-// The folder may have been out of reach at the start, or replaced since. Another copy could have
-// saved in it meanwhile, so it's only taken if it has no save that this one doesn't know.
-fn ensure_hold(path: Path) {
-  if is_held(path) { return }
-  lock = lock_folder(path, 0s)
-  _ = read_own_save(path)
-  Holding.keep(lock, io.stat(path))
-}
-
 fn save_in(path: Path) -> Path { "{path}/save.json" }
-
-fn read_save(path: Path) -> List<u8>? {
-  file = save_in(path)
-  found = try io.stat(file)
-
-  // Reading a pipe would wait forever.
-  if found.kind is not :file | :folder { fail io.error(file, :not_file) }
-  io.read(file)
-}
-
-// Like `read_save`, but fails if the save isn't the one that this sitting last loaded or wrote.
-fn read_own_save(path: Path) -> List<u8>? {
-  contents = try read_save(path)
-  if not Holding.knows(contents) { fail io.error(save_in(path), :changed) }
-  Holding.remember(contents)
-  contents
-}
 
 // Returns the saved sitting, or a new one. A save that's in the way makes the folder unusable.
 pub fn SaveFolder.load(edit self, routes: [Route]) -> App {
@@ -113,20 +43,27 @@ pub fn SaveFolder.load(edit self, routes: [Route]) -> App {
 }
 
 fn load_from(path: Path, routes: [Route]) -> App {
-  var saving: app.Saving = if is_held(path) { :done } else { :failed }
-  contents = read_save(path) else return App { ..App(routes), saving }
-  Holding.remember(contents)
+  saving: app.Saving = if folder_lock.is_ours(path) { :done } else { :failed }
+  contents = read_any_save(save_in(path)) else return App { ..App(routes), saving }
   state = save.decode(contents, routes) catch save.Damaged(_) {
-    ensure_hold(path)
-
-    // It wasn't loaded, so it mustn't be written over if it's brought back.
-    Holding.remember(none)
-    name = set_aside(path)
-    io.sync_parent(save_in(path)) catch _ { saving = :failed }
-    App { ..App(routes), damaged_copy: name }
+    return start_afresh(path, contents, App { ..App(routes), saving })
   }
 
+  Owning.adopt(contents)
   App { ..state, saving }
+}
+
+// Sets the damaged save aside, and gives the new sitting its name. That save never becomes the
+// sitting's own, so it isn't written over if it's brought back.
+fn start_afresh(path: Path, damaged: [u8], take state: App) -> App {
+  file = save_in(path)
+  folder_lock.ensure(path, () => {
+    if read_any_save(file) is some(found) and found != damaged { fail io.error(file, :changed) }
+  })
+
+  state.damaged_copy = set_aside(path)
+  io.sync_parent(file) catch _ { state.saving = :failed }
+  state
 }
 
 // Moves the save to a name that's free, and returns that name. The caller syncs the folder, since
@@ -157,15 +94,7 @@ pub fn SaveFolder.save(self, state: App) {
 }
 
 fn save_to(path: Path, state: App) {
-  ensure_hold(path)
-  contents = save.encode(state).into_bytes()
-  found = Snapshot { bytes: read_own_save(path) }
-  Holding.note_attempt(contents)
-  found.replace_if_unchanged(save_in(path), contents) catch e {
-    // Learn which of the two is there now. If the disk won't say, the next try looks again.
-    _ = read_own_save(path) catch _ { none }
-    fail e
-  }
-
-  Holding.remember(contents)
+  file = save_in(path)
+  folder_lock.ensure(path, () => own_save.adopt_if_own(file, read_any_save(file)))
+  own_save.write(file, save.encode(state).into_bytes())
 }
