@@ -1,6 +1,10 @@
 // Helpers for the tests that run copies of the whole program on a simulated machine.
+import io
 import extra/tui
-import server/scenarios { HostProcess, becomes_true, start_command }
+import server/scenarios {
+  HostProcess, becomes_true, main_host, read_file, start_command, write_file,
+}
+import ./keys { lane_solution }
 import ./main
 
 pub const save_file = "state/stilts/save.json"
@@ -66,4 +70,19 @@ pub fn opening_line() -> Text {
   line = line_with(game.screen(), "▶")
   _ = game.quit()
   line
+}
+
+pub fn saved_text() -> Text { read_file(save_file) else panic("there's no save") }
+
+// Returns a save in which Ribbon Lane has three stars, and leaves the folder with none.
+pub fn starred_save() -> Text {
+  _ = sitting(lane_solution)
+  contents = saved_text()
+  scenarios.remove_file(save_file)
+  contents
+}
+
+pub fn move_in(contents: Str) {
+  write_file("state/other.json", contents)
+  main_host().run_function(() => io.rename("state/other.json", "state/stilts/save.json"))
 }

@@ -4,6 +4,7 @@ import extra/tui
 import server/scenarios { main_host }
 import ./keys { escape, left, right, up }
 import ./machine { Running, line_with, on_a_machine, opening_line, start_game }
+import ./messages { refusal }
 
 with scenarios
 
@@ -87,8 +88,6 @@ test "a t that's typed waits for a frame, and one that's pasted doesn't" {
   expect pacer.next_batch() == paste.bytes and pacer.next_batch() == "t".bytes
   expect pacer.skips_beat() and pacer.next_batch() is none and not pacer.skips_beat()
 }
-
-const refusal = "You'd lose your own turns. Press Shift-T to drop them and take over."
 
 test "an ending can be practiced twice with T, and that takeover is saved" {
   on_a_machine(() => {

@@ -1,6 +1,5 @@
 // These tests run copies of the whole program on a simulated machine.
 import file_details
-import io
 import sim
 import unix
 import server/scenarios { becomes_true, main_host, read_file, set_disk_fault, write_file }
@@ -9,9 +8,11 @@ import ./keys {
   without_pair,
 }
 import ./machine {
-  Running, launch, line_with, on_a_machine, opening_line, save_file, sitting, start_game,
+  Running, launch, line_with, move_in, on_a_machine, opening_line, save_file, saved_text, sitting,
+  starred_save, start_game,
 }
 import ./main
+import ./messages { notice }
 
 with scenarios
 
@@ -419,22 +420,7 @@ test "with neither variable, at 80 by 23, a replay has every key and can be take
   })
 }
 
-fn saved_text() -> Text { read_file(save_file) else panic("there's no save") }
-
-// Returns a save in which Ribbon Lane has three stars, and leaves the folder with none.
-fn starred_save() -> Text {
-  _ = sitting(lane_solution)
-  contents = saved_text()
-  scenarios.remove_file(save_file)
-  contents
-}
-
 const starred_line = "▶ Ribbon Lane 2 dancers ★★★ 30 points in 15 turns"
-
-fn move_in(contents: Str) {
-  write_file("state/other.json", contents)
-  main_host().run_function(() => io.rename("state/other.json", "state/stilts/save.json"))
-}
 
 test "a save that's brought in during play is left for the next start" {
   on_a_machine(() => {
@@ -595,7 +581,6 @@ test "a damaged save that's brought back after it was set aside is left alone" {
 }
 
 const first_copy = "state/stilts/damaged-1.json"
-const notice = "The save was damaged, so it was kept as damaged-1.json."
 
 // Leaves half of the starred save in the folder, and returns it.
 fn cut_short() -> Text {

@@ -2,45 +2,15 @@ import server/scenarios
 import ./carnival
 import ./dancer { Performer }
 import ./keys {
-  detour, down, escape, five_turns, keys_for, keys_to_play, lane_solution, last_nine, late_pair,
-  left, rehearsal_keys, right, six_turns, up, with_detours, without_pair,
+  detour, down, escape, five_turns, keys_for, lane_solution, last_nine, late_pair, left,
+  rehearsal_keys, right, six_turns, up, with_detours, without_pair,
 }
 import ./machine { on_a_machine, start_game }
+import ./messages { menu_keys, refusal, request }
 import ./moves { give_and_go }
 import ./parade
+import ./player { Player }
 import ./turn { Order }
-
-const menu_keys = "↑↓ choose  Enter play  b best parade  v watch a solution  ? rules  q quit"
-
-type Player { state: App, session: ui.Session, can_save: Bool = true, saves_tried: Size = 0 }
-
-fn Player.new(size: (Int, Int) = (80, 24)) -> Player {
-  Player { state: App(carnival.routes), session: ui.Session.new(size) }
-}
-
-fn Player.press(edit self, keys: Str) -> Text {
-  @session.send_keys(keys)
-  if not keys.is_empty() { @state.note_keys_arrived() }
-  frame = @session.render((edit provider) => with ui.View = edit provider {
-    show(edit @state)
-    if @state.saving is :due {
-      @saves_tried += 1
-      @state.saving = if @can_save { :done } else { :failed }
-    }
-  })
-
-  frame.text()
-}
-
-fn Player.resize(edit self, size: (Int, Int)) -> Text {
-  @session.resize(size)
-  @press("")
-}
-
-fn Player.wait(edit self, time: Duration) -> Text {
-  @session.advance(time)
-  @press("")
-}
 
 test "every route can be won from the keyboard, and the replay is what was played" {
   var player = Player()
@@ -220,8 +190,6 @@ test "the replay has no turn that was taken back and not redone" {
     and replay.parade == parade.Parade.rehearsed(carnival.routes[0])
 }
 
-const request = "80 by 24 is needed. Please enlarge the window."
-
 test "a small window asks for room, takes no keys, and leaves the parade as it was" {
   var player = Player()
   before = player.press("\r{six_turns}{right}")
@@ -299,13 +267,6 @@ test "at 80 by 23, Grand Avenue has its whole troupe, card and keys, and the wai
   expect rules.contains("Redo (r)") and rules.contains("play another.") and not rules.contains("…")
 }
 
-// Walks Ribbon Lane from the menu, and comes back to it there. Returns the replay's first screen.
-fn Player.finish(edit self, keys: Str) -> Text {
-  replay = @press("\r{keys}")
-  _ = @press("q{up}")
-  replay
-}
-
 test "more points make a new best, and then fewer turns, and the replay is of the latest parade" {
   var player = Player()
   for (keys, verdict, is_new_best, stars) in [
@@ -359,12 +320,6 @@ test "the menu counts the waiting turns, even at the start" {
   var player = Player()
   expect player.press("\r{six_turns}uuq").contains("☆☆☆   4 turns in, 2 waiting")
   expect player.press("\rRq").contains("☆☆☆   0 turns in, 6 waiting")
-}
-
-// Gives Grand Avenue a best parade, and another that's 16 turns in with 12 waiting.
-fn Player.walk_grand_avenue(edit self) -> Text {
-  turns = keys_to_play(carnival.routes[5].rehearsal[..28])
-  @press("{up}\r{rehearsal_keys(5)}q{up}\r{turns}{"u".repeat(12)}")
 }
 
 test "at 80 by 23, the menu has Grand Avenue's whole line, and every key" {
@@ -558,8 +513,6 @@ test "taking over drops the route's orders, and leaves its own later turns waiti
   _ = by_hand.press("\r{six_turns}{same_by_hand}")
   expect player.state == by_hand.state
 }
-
-const refusal = "You'd lose your own turns. Press Shift-T to drop them and take over."
 
 test "t is refused where it would lose a turn, and the replay pauses to say why" {
   var player = Player((80, 23))
