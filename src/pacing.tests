@@ -1,10 +1,10 @@
-// These tests type into the whole program, where it matters how and when the keys arrive.
+// `t` takes the turn that was last drawn, however and whenever the keys arrive. That `T` waits for
+// the refusal is in takeover.tests.
 import sim
 import extra/tui
 import server/scenarios { main_host }
-import ./keys { escape, left, right, up }
-import ./machine { Running, line_with, on_a_machine, opening_line, start_game }
-import ./messages { refusal }
+import ./keys { escape, left, right }
+import ./machine { Running, on_a_machine, opening_line, start_game }
 
 with scenarios
 
@@ -81,39 +81,6 @@ test "whatever keys come before t or with it, it takes the last replay frame tha
   })
 }
 
-test "a t that's typed waits for a frame, and one that's pasted doesn't" {
-  var pacer = Pacer()
-  paste = "\x1b[200~stilts\x1b[201~"
-  pacer.receive("{paste}t", 100)
-  expect pacer.next_batch() == paste.bytes and pacer.next_batch() == "t".bytes
-  expect pacer.skips_beat() and pacer.next_batch() is none and not pacer.skips_beat()
-}
-
-test "an ending can be practiced twice with T, and that takeover is saved" {
-  on_a_machine(() => {
-    game = start_game()
-    game.process.resize(80, 23)
-    _ = game.press("{up}v{right.repeat(30)}t \rRq")
-    refused = game.press("v{right.repeat(35)}t")
-    expect refused.contains(refusal) and game.press("t") == refused
-    taken = game.press("T")
-    for text in ["Turns 35,", "Points 115 of", "Enter move"] { expect taken.contains(text) }
-    expect line_with(taken, "Bea 4m").contains("▶") and not taken.contains("to redo")
-    game.process.signal(:kill)
-    expect opening_line() == "▶ Grand Avenue 6 dancers ☆☆☆ 35 turns in"
-  })
-}
-
-test "a T that's typed before the refusal is drawn, or while the rules cover it, drops nothing" {
-  on_a_machine(() => {
-    game = start_game()
-    (earlier, together) = each(("", "tT"), ("", "ttT"), ("t?", "{escape}T"), ("t", "{right}tT"))
-    _ = game.press("\r \rqv{right}{earlier}")
-    expect game.press(together).contains(refusal)
-    expect game.press("T").contains("What should Bea do?")
-  })
-}
-
 test "a turn that a small window hid is drawn before t takes it" {
   on_a_machine(() => {
     game = start_game()
@@ -125,4 +92,12 @@ test "a turn that a small window hid is drawn before t takes it" {
 
     expect game.screen().contains("Enter move") and game.screen().contains(last_replay_score(game))
   })
+}
+
+test "a t that's typed waits for a frame, and one that's pasted doesn't" {
+  var pacer = Pacer()
+  paste = "\x1b[200~stilts\x1b[201~"
+  pacer.receive("{paste}t", 100)
+  expect pacer.next_batch() == paste.bytes and pacer.next_batch() == "t".bytes
+  expect pacer.skips_beat() and pacer.next_batch() is none and not pacer.skips_beat()
 }

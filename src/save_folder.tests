@@ -387,39 +387,6 @@ test "a pipe or a folder in the save's place is a save that can't be opened" {
   })
 }
 
-test "a takeover is saved before it's shown, and the next start points at its route" {
-  on_a_machine(() => {
-    first = start_game()
-    _ = first.press("{up}v{right.repeat(16)}")
-    set_disk_fault(:slow(2s))
-    expect first.press("t").contains("Grand Avenue: rehearsal")
-    expect becomes_true(10s, () => first.screen().contains("What should Bea do?"))
-    first.process.signal(:kill)
-    set_disk_fault(:ok)
-
-    game = start_game()
-    expect line_with(game.screen(), "▶") == "▶ Grand Avenue 6 dancers ☆☆☆ 16 turns in"
-    resumed = game.press("\r")
-    expect resumed.contains("Points 50 of")
-    expect line_with(resumed, "Bea 4m").contains("held by Cal")
-    expect line_with(resumed, "Kit 3m").contains("held by Ivy")
-    _ = game.quit()
-  })
-}
-
-test "with neither variable, at 80 by 23, a replay has every key and can be taken over" {
-  scenarios.run(main.main, autostart: false, settings: [], () => {
-    game = start_game()
-    game.process.resize(80, 23)
-    replay = game.press("{up}v{right.repeat(16)}")
-    expect replay.lines()[22].trim()
-      == "Space play  ←→ turn by turn  t take over  q go on  Not saved"
-    taken = game.press("t")
-    for text in ["Turns 16,", "What should Bea do?", "Not saved"] { expect taken.contains(text) }
-    _ = game.quit()
-  })
-}
-
 const starred_line = "▶ Ribbon Lane 2 dancers ★★★ 30 points in 15 turns"
 
 test "a save that's brought in during play is left for the next start" {
