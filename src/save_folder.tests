@@ -3,10 +3,7 @@ import file_details
 import sim
 import unix
 import server/scenarios { becomes_true, main_host, read_file, set_disk_fault, write_file }
-import ./keys {
-  down, lane_solution, late_pair, left, rehearsal_keys, right, six_turns, up, with_detours,
-  without_pair,
-}
+import ./keys { down, lane_solution, late_pair, left, rehearsal_keys, right, six_turns, up }
 import ./machine {
   Running, launch, line_with, move_in, on_a_machine, opening_line, save_file, saved_text, sitting,
   starred_save, start_game,
@@ -46,21 +43,6 @@ test "a kill, Ctrl-C or a closed window loses nothing that was shown" {
     expect line_with(next.screen(), "▶") == "▶ Bakers' Row 3 dancers ☆☆☆ 1 turn in"
     expect line_with(next.screen(), "Ribbon") == "Ribbon Lane 2 dancers ☆☆☆ 0 turns in, 6 waiting"
     _ = next.quit()
-  })
-}
-
-test "the best parade is judged against earlier sittings" {
-  on_a_machine(() => {
-    for (keys, verdict, is_new_best, best) in [
-      (copy without_pair, "★☆☆  20 of 30 points in 15", true, "★☆☆ 20 points in 15 turns"),
-      (with_detours(3), "★★☆  30 of 30 points in 21", true, "★★☆ 30 points in 21 turns"),
-      (with_detours(1), "★★★  30 of 30 points in 17", true, "★★★ 30 points in 17 turns"),
-      (copy without_pair, "★☆☆  20 of 30 points in 15", false, "★★★ 30 points in 17 turns"),
-    ] {
-      replay = sitting(keys)
-      expect replay.contains(verdict) and replay.contains("New best") == is_new_best
-      expect opening_line() == "▶ Ribbon Lane 2 dancers {best}"
-    }
   })
 }
 

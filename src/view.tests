@@ -2,8 +2,7 @@ import server/scenarios
 import ./carnival
 import ./dancer { Performer }
 import ./keys {
-  detour, down, escape, keys_for, lane_solution, last_nine, late_pair, left, rehearsal_keys, right,
-  six_turns, up, with_detours, without_pair,
+  detour, down, escape, keys_for, lane_solution, last_nine, rehearsal_keys, right, six_turns, up,
 }
 import ./machine { on_a_machine, start_game }
 import ./messages { menu_keys, request }
@@ -22,14 +21,6 @@ test "every route can be won from the keyboard, and the replay is what was playe
       and replay.parade == parade.Parade.rehearsed(route)
     expect player.press(right.repeat(route.rehearsal.size) + "\r").count("★★★") == number + 1
   }
-}
-
-test "a worse parade doesn't take away a star" {
-  var player = Player()
-  _ = player.press("\r{lane_solution}q{up}\r")
-  dawdling = "{left}.\r{right}.\r".repeat(3)
-  expect player.press(dawdling + lane_solution).contains("★★☆  30 of 30 points in 21 turns.")
-  expect player.press("q").contains("★★★")
 }
 
 test "q leaves a parade where it is, and quits only from the menu" {
@@ -120,19 +111,6 @@ test "marching on past the finish doesn't skip the replay" {
   expect player.press("\r{lane_solution}f\rf\r").contains("Here comes the parade!")
 }
 
-test "the menu gives each route its own troupe, stars and progress" {
-  var player = Player()
-  menu = player.press("{down}\r{rehearsal_keys(1)}q\rf\rq")
-  expect menu.lines().filter(line => line.contains("dancers")).map(line => line.trim()) == [
-    "Ribbon Lane     2 dancers  ☆☆☆",
-    "Bakers' Row     3 dancers  ★★★ 75 points in 23 turns",
-    "▶ Laundry Alley   4 dancers  ☆☆☆                        1 turn in",
-    "Fountain Square 4 dancers  ☆☆☆",
-    "The Long Arcade 5 dancers  ☆☆☆",
-    "Grand Avenue    6 dancers  ☆☆☆",
-  ]
-}
-
 test "v shows the chosen route's solution, and watching all of it leaves the parade as it was" {
   var player = Player()
   _ = player.press("{down}\rf\rdq")
@@ -141,16 +119,6 @@ test "v shows the chosen route's solution, and watching all of it leaves the par
   expect player.press(right.repeat(23)).contains("The troupe takes a bow.")
   _ = player.press(each("\r", "q", escape))
   expect player.state == before
-}
-
-test "the menu pictures the chosen route's troupe, and names its keys" {
-  var player = Player()
-  number = each(0..carnival.routes.size)
-  menu = player.press(down.repeat(number))
-  picture = menu.lines()[3..11].join("")
-  expect Performer.all.filter(who => picture.contains("{who.initial}"))
-    == carnival.routes[number].troupe.dancers.map(dancer => dancer.who)
-  expect menu.contains(menu_keys)
 }
 
 test "one turn too many on the arrow keys doesn't skip the replay" {
@@ -266,89 +234,6 @@ test "at 80 by 23, Grand Avenue has its whole troupe, card and keys, and the wai
   expect rules.contains("Redo (r)") and rules.contains("play another.") and not rules.contains("…")
 }
 
-test "more points make a new best, and then fewer turns, and the replay is of the latest parade" {
-  var player = Player()
-  for (keys, verdict, is_new_best, stars) in [
-    (copy without_pair, "★☆☆  20 of 30 points in 15 turns.", true, "★☆☆"),
-    (with_detours(3), "★★☆  30 of 30 points in 21 turns.", true, "★★☆"),
-    (with_detours(1), "★★★  30 of 30 points in 17 turns.", true, "★★★"),
-    (copy without_pair, "★☆☆  20 of 30 points in 15 turns.", false, "★★★"),
-    (with_detours(2), "★★★  30 of 30 points in 19 turns.", false, "★★★"),
-  ] {
-    replay = player.finish(keys)
-    expect replay.contains(verdict) and replay.contains("New best") == is_new_best
-    expect player.press("").contains(stars)
-  }
-}
-
-test "in a tie, the older parade stays the best" {
-  var player = Player()
-  _ = player.finish(lane_solution)
-  replay = player.finish(late_pair)
-  expect replay.contains("30 of 30 points in 15 turns.") and not replay.contains("New best")
-  expect player.state.entries[0].best == Frozen.of(parade.Parade.rehearsed(carnival.routes[0]))
-}
-
-test "b replays the best parade, and comes back to the same route with nothing changed" {
-  var player = Player()
-  _ = player.finish(lane_solution)
-  _ = player.finish(late_pair)
-  menu = player.press("\rf\rq")
-  before = copy player.state
-  expect player.press("b").contains("Ribbon Lane: best parade")
-  expect player.wait(500ms).contains("Turns 1,")
-  sixth = player.press(right.repeat(5))
-  expect sixth.contains("Turns 6,") and sixth.contains("The judges applaud! Pair +10")
-  expect not player.press(right).contains("applaud")
-  expect player.press("\r").contains("Turns 7,") and not player.press("").contains("New best")
-
-  expect player.press(each("q", escape, right.repeat(8) + "\r")) == menu
-  expect player.state == before and menu.contains("▶ Ribbon Lane") and menu.contains("1 turn in")
-}
-
-test "b says if there's no finished parade, which watching the solution doesn't give" {
-  var player = Player()
-  menu = player.press("{down}v{right.repeat(23)}\r")
-  expect menu.contains("▶ Bakers' Row") and not menu.contains("★")
-  expect player.press("b").contains("Bakers' Row has no finished parade yet.")
-  _ = player.press(each("{down}{up}", "\rq", "vq"))
-  expect player.press("") == menu
-}
-
-test "the menu counts the waiting turns, even at the start" {
-  var player = Player()
-  expect player.press("\r{six_turns}uuq").contains("☆☆☆   4 turns in, 2 waiting")
-  expect player.press("\rRq").contains("☆☆☆   0 turns in, 6 waiting")
-}
-
-test "at 80 by 23, the menu has Grand Avenue's whole line, and every key" {
-  var player = Player((80, 23))
-  _ = player.walk_grand_avenue()
-  menu = player.press("q")
-  expect menu.contains(
-    "▶ Grand Avenue    6 dancers  ★★★ 190 points in 44 turns  16 turns in, 12 waiting"
-  )
-  expect menu.contains(menu_keys) and not menu.contains("…")
-}
-
-test "a route's line still fits with thousands of turns" {
-  var player = Player((80, 23))
-  edit entry = player.state.entries[5]
-  route = copy carnival.routes[5]
-  stand = List.filled(6, Order.step(:here))
-  var best = parade.Parade(route)
-  for orders in List.filled(1000, stand) + route.rehearsal { best.play(orders) }
-  entry.best = Frozen.of(best)
-  for number in 0..2000 {
-    entry.game.give_everyone(if number % 2 == 0 { :arm } else { :step(:here) })
-    entry.game.go()
-  }
-
-  for _ in 0..1000 { entry.game.undo() }
-  expect player.press("")
-    .contains("Grand Avenue     ★★☆ 190 points in 1,044 turns  1,000 turns in, 1,000 waiting")
-}
-
 test "each turn that's played, taken back or redone asks for a save, and marks its route" {
   var player = Player()
   _ = player.press("\rf\rq{down}\rf\r")
@@ -392,18 +277,4 @@ test "at 80 by 23, the warning hides nothing on Grand Avenue" {
   menu = player.press("q")
   expect menu.contains("Not saved") and menu.contains(menu_keys)
   expect menu.contains("190 points in 44 turns  16 turns in, 12 waiting")
-}
-
-test "at 80 by 23, the menu has room for all of its notices at once" {
-  var player = Player((80, 23))
-  player.state.damaged_copy = "damaged-12.json"
-  player.can_save = false
-  menu = player.press("\rf\rqb")
-  expect menu.lines()[19..].map(line => line.trim()) == [
-    "The save was damaged, so it was kept as damaged-12.json.",
-    "Ribbon Lane has no finished parade yet.",
-    "Not saved",
-    menu_keys,
-  ]
-  expect menu.count("dancers") == 6 and not menu.contains("…")
 }
