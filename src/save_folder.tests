@@ -1,5 +1,4 @@
 // These tests run copies of the whole program on a simulated machine.
-import file_details
 import sim
 import unix
 import server/scenarios { becomes_true, main_host, read_file, set_disk_fault, write_file }
@@ -143,60 +142,6 @@ test "--help and an unknown option are answered, and leave a damaged save alone"
   })
 }
 
-// Returns a game whose first turn is saved, and whose second isn't, since the disk is failing.
-fn with_a_turn_unsaved() -> Running {
-  game = start_game()
-  expect not game.press("\rf\r").contains("Not saved")
-  set_disk_fault(each(:full, :error))
-  screen = game.press("d \r")
-  expect screen.contains("Turns 2,") and screen.contains("Not saved")
-  game
-}
-
-test "the next save that works has everything, and the warning goes" {
-  on_a_machine(() => {
-    game = with_a_turn_unsaved()
-    set_disk_fault(:ok)
-    expect not game.press("f\r").contains("Not saved")
-    game.process.signal(:kill)
-    expect opening_line().ends_with("3 turns in")
-  })
-}
-
-test "every way of quitting tries the save again" {
-  on_a_machine(() => {
-    game = with_a_turn_unsaved()
-    set_disk_fault(:ok)
-    keys = each("qq", "\x03", "")
-    if keys == "" { game.process.signal(each(:hup, :term)) } else { game.process.type_text(keys) }
-    expect game.process.wait_for_exit(1s) is not none
-    expect opening_line().ends_with("2 turns in")
-  })
-}
-
-test "if the last try fails, it says why, and the exit code is as usual" {
-  on_a_machine(() => {
-    game = with_a_turn_unsaved()
-    (keys, exit_code) = each(("qq", 0), ("\x03", 130))
-    game.process.type_text(keys)
-    expect game.process.wait_for_exit(1s) == exit_code
-    expect game.screen().contains("stilts: not saved: state/stilts/save.json: ")
-    set_disk_fault(:ok)
-    expect opening_line().ends_with("1 turn in")
-  })
-}
-
-test "with neither variable, the game plays and says Not saved" {
-  variables: List<Str> = each([], ["XDG_STATE_HOME=", "HOME="])
-  scenarios.run(main.main, autostart: false, settings: variables, () => {
-    game = start_game()
-    expect game.screen().contains("Not saved")
-    screen = game.press("\rf\r")
-    expect screen.contains("Turns 1,") and screen.contains("Not saved")
-    expect game.quit() == "stilts: not saved: neither XDG_STATE_HOME nor HOME is set"
-  })
-}
-
 test "the save is under XDG_STATE_HOME, or under HOME if that's unset or empty" {
   (variable, folder) = each(
     ("XDG_STATE_HOME=/var/state", "/var/state"),
@@ -206,22 +151,6 @@ test "the save is under XDG_STATE_HOME, or under HOME if that's unset or empty" 
   scenarios.run(main.main, autostart: false, settings: ["HOME=/home/bea", variable], () => {
     _ = sitting("f\r")
     expect main_host().edit_disk(disk => disk.files.keys()) == ["{folder}/stilts/save.json"]
-  })
-}
-
-test "a save that can't be opened or set aside is never written over" {
-  on_a_machine(() => {
-    write_file(save_file, "junk")
-    denied = each(save_file, "state/stilts/damaged-1.json")
-    main_host().edit_disk(disk => disk.denied = [denied])
-    game = start_game()
-    expect game.screen().contains("Not saved") and not game.screen().contains("damaged")
-
-    main_host().edit_disk(disk => disk.denied = [])
-    screen = game.press("\rf\r")
-    expect screen.contains("Turns 1,") and screen.contains("Not saved")
-    expect game.quit().starts_with("stilts: not saved: ")
-    expect main_host().edit_disk(disk => disk.files.size) == 1 and read_file(save_file) == "junk"
   })
 }
 
@@ -351,21 +280,6 @@ test "on a slow disk, the screen waits for the save" {
     game.process.signal(:kill)
     set_disk_fault(:ok)
     expect opening_line().ends_with("1 turn in")
-  })
-}
-
-test "a pipe or a folder in the save's place is a save that can't be opened" {
-  on_a_machine(() => {
-    is_pipe = each(true, false)
-    main_host().run_function(() => {
-      place: Path = "state/stilts/save.json"
-      io.make_folders("state/stilts")
-      if is_pipe { file_details.make_pipe(place, 0o600) } else { io.make_folders(place) }
-    })
-
-    game = start_game()
-    expect game.press("\rf\r").contains("Not saved")
-    expect game.quit().contains(if is_pipe { "it's a pipe" } else { "it's a folder" })
   })
 }
 

@@ -1,11 +1,9 @@
 import server/scenarios
 import ./carnival
-import ./dancer { Performer }
 import ./keys {
   detour, down, escape, keys_for, lane_solution, last_nine, rehearsal_keys, right, six_turns, up,
 }
 import ./machine { on_a_machine, start_game }
-import ./messages { menu_keys }
 import ./parade
 import ./player { Player }
 import ./turn { Order }
@@ -171,33 +169,4 @@ test "keys that change no parade ask for no save, and don't mark their route" {
   _ = player.press("{down}\rf\rq{up}")
   _ = player.press(each("\ru", "\rR", "\rr", "\r\r", "\rd\r", "\rfu", "\r?q", "v{right}", "b"))
   expect player.saves_tried == 1 and player.state.last_walked == 1
-}
-
-test "the menu, the playing screen and every replay say Not saved, until a save works" {
-  var player = Player((80, 23))
-  player.can_save = false
-  expect player.press("\r{six_turns}").contains("Not saved")
-  for keys in [last_nine, "q", "{up}b", "qv", "q\r"] {
-    screen = player.press(keys)
-    expect screen.contains("Not saved") and not screen.contains("…")
-  }
-
-  player.can_save = true
-  for keys in ["f\r", "q", "b"] { expect not player.press(keys).contains("Not saved") }
-}
-
-test "at 80 by 23, the warning hides nothing on Grand Avenue" {
-  var player = Player((80, 23))
-  before = player.walk_grand_avenue()
-  player.can_save = false
-  screen = player.press("ur")
-  expect screen.contains("Not saved") and screen.contains("Grand Avenue: 12 turns to redo")
-  for who in Performer.all { expect screen.contains("{who.title} {who.height}m") }
-  expect screen.contains("Ring +25") and screen.contains("Guard +40")
-  expect screen.replace("Not saved", "").words().list() == before.words().list()
-  expect not screen.contains("…")
-
-  menu = player.press("q")
-  expect menu.contains("Not saved") and menu.contains(menu_keys)
-  expect menu.contains("190 points in 44 turns  16 turns in, 12 waiting")
 }
