@@ -1,13 +1,27 @@
-// These tests run copies of the whole program on a simulated machine.
+// Where and when the game saves, and what the next sitting gets back. What can go wrong is in
+// not_saved.tests, damaged_save.tests, own_save.tests and folder_lock.tests.
 import unix
 import server/scenarios { becomes_true, main_host, read_file, set_disk_fault }
 import ./keys { down, lane_solution, late_pair, rehearsal_keys, right, six_turns, up }
 import ./machine { line_with, on_a_machine, opening_line, save_file, sitting, start_game }
 import ./main
+import ./player { Player }
 
-with scenarios
+test "the save is under XDG_STATE_HOME, or under HOME if that's unset or empty" with scenarios {
+  (variable, folder) = each(
+    ("XDG_STATE_HOME=/var/state", "/var/state"),
+    ("XDG_STATE_HOME=", "/home/bea/.local/state"),
+    ("OTHER=", "/home/bea/.local/state"),
+  )
+  scenarios.run(main.main, autostart: false, settings: ["HOME=/home/bea", variable], () => {
+    _ = sitting("f\r")
+    expect main_host().edit_disk(disk => disk.files.keys()) == ["{folder}/stilts/save.json"]
+  })
+}
 
-test "played and waiting turns outlast quitting, and orders don't" {
+// What outlasts a sitting.
+
+test "played and waiting turns outlast quitting, and orders don't" with scenarios {
   on_a_machine(() => {
     _ = sitting("{six_turns}uu{right}")
     expect opening_line() == "▶ Ribbon Lane 2 dancers ☆☆☆ 4 turns in, 2 waiting"
@@ -26,7 +40,7 @@ test "played and waiting turns outlast quitting, and orders don't" {
   })
 }
 
-test "a kill, Ctrl-C or a closed window loses nothing that was shown" {
+test "a kill, Ctrl-C or a closed window loses nothing that was shown" with scenarios {
   on_a_machine(() => {
     game = start_game()
     expect game.press("\r{six_turns}Rq{down}\rf\r").contains("Turns 1,")
@@ -40,7 +54,7 @@ test "a kill, Ctrl-C or a closed window loses nothing that was shown" {
   })
 }
 
-test "a finish outlasts a kill as its replay begins, and b replays it" {
+test "a finish outlasts a kill as its replay begins, and b replays it" with scenarios {
   on_a_machine(() => {
     first = start_game()
     expect first.press("\r{lane_solution}").contains("Here comes the parade!")
@@ -64,7 +78,8 @@ test "a finish outlasts a kill as its replay begins, and b replays it" {
   })
 }
 
-test "after the last route's finish the menu offers the first, but the next start doesn't" {
+test "after the last route's finish the menu offers the first, but the next start doesn't"
+    with scenarios {
   on_a_machine(() => {
     game = start_game()
     game.process.type_text("{up}\r{rehearsal_keys(5)}")
@@ -75,19 +90,39 @@ test "after the last route's finish the menu offers the first, but the next star
   })
 }
 
-test "the save is under XDG_STATE_HOME, or under HOME if that's unset or empty" {
-  (variable, folder) = each(
-    ("XDG_STATE_HOME=/var/state", "/var/state"),
-    ("XDG_STATE_HOME=", "/home/bea/.local/state"),
-    ("OTHER=", "/home/bea/.local/state"),
-  )
-  scenarios.run(main.main, autostart: false, settings: ["HOME=/home/bea", variable], () => {
-    _ = sitting("f\r")
-    expect main_host().edit_disk(disk => disk.files.keys()) == ["{folder}/stilts/save.json"]
+// Each change is saved before it's shown.
+
+test "each turn that's played, taken back or redone asks for a save, and marks its route" {
+  var player = Player()
+  _ = player.press("\rf\rq{down}\rf\r")
+  expect player.saves_tried == 2 and player.state.last_walked == 1
+  (keys, changes) = each(("d \r", 1), ("u", 1), ("R", 1), ("ur", 2), ("ud\x7fr", 2), ("d \rR", 2))
+  _ = player.press("q{up}\r{keys}")
+  expect player.saves_tried == 2 + changes and player.state.last_walked == 0
+}
+
+test "keys that change no parade ask for no save, and don't mark their route" {
+  var player = Player()
+  _ = player.press("{down}\rf\rq{up}")
+  _ = player.press(each("\ru", "\rR", "\rr", "\r\r", "\rd\r", "\rfu", "\r?q", "v{right}", "b"))
+  expect player.saves_tried == 1 and player.state.last_walked == 1
+}
+
+test "on a slow disk, the screen waits for the save" with scenarios {
+  on_a_machine(() => {
+    game = start_game()
+    _ = game.press("\r")
+    set_disk_fault(:slow(2s))
+    expect game.press("f\r").contains("Turns 0,")
+    expect becomes_true(10s, () => game.screen().contains("Turns 1,"))
+    game.process.signal(:kill)
+    set_disk_fault(:ok)
+    expect opening_line().ends_with("1 turn in")
   })
 }
 
-test "whatever fails, a turn that's shown with no warning is saved, and no save is damaged" {
+test "whatever fails, a turn that's shown with no warning is saved, and no save is damaged"
+    with scenarios {
   on_a_machine(() => {
     _ = sitting("f\r")
     game = start_game()
@@ -98,18 +133,5 @@ test "whatever fails, a turn that's shown with no warning is saved, and no save 
     line = opening_line()
     is_promised = screen.contains("Turns 2,") and not screen.contains("Not saved")
     expect line.ends_with("2 turns in") or (line.ends_with("1 turn in") and not is_promised)
-  })
-}
-
-test "on a slow disk, the screen waits for the save" {
-  on_a_machine(() => {
-    game = start_game()
-    _ = game.press("\r")
-    set_disk_fault(:slow(2s))
-    expect game.press("f\r").contains("Turns 0,")
-    expect becomes_true(10s, () => game.screen().contains("Turns 1,"))
-    game.process.signal(:kill)
-    set_disk_fault(:ok)
-    expect opening_line().ends_with("1 turn in")
   })
 }

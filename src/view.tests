@@ -1,3 +1,4 @@
+// Going from one screen to another.
 import server/scenarios
 import ./carnival
 import ./keys {
@@ -21,6 +22,29 @@ test "every route can be won from the keyboard, and the replay is what was playe
   }
 }
 
+test "any keys can be pressed, on a screen of any size" (
+  choices: List<u8>,
+  columns: u8,
+  rows: u8,
+  has_room: Bool,
+) {
+  set_time_limit(120s)
+  var player = Player()
+  _ = player.press(each("", "v", "\r", "{up}\r"))
+
+  // Most generated sizes are too small to play in, so half of them are given enough room.
+  (least_columns, least_rows) = if has_room { (80, 23) } else { (0, 0) }
+  _ = player.resize((max(Int(columns), least_columns), max(Int(rows), least_rows)))
+  for choice in choices {
+    events = player.session.active_events()
+    player.session.send_event(events[choice % events.size])
+    _ = player.press("")
+    expect player.state.entries.all(entry => entry.game.orders.size == entry.game.dancers().size)
+  }
+}
+
+// Leaving a route, and coming back to it.
+
 test "q leaves a parade where it is, and quits only from the menu" {
   var player = Player()
   expect player.press("\rf\rq").contains("1 turn in") and not player.session.has_quit()
@@ -43,33 +67,18 @@ test "a route's orders outlast a replay and a turn on another route" with scenar
   })
 }
 
-test "watching a rehearsal earns nothing" {
+test "each route keeps its own waiting turns, and a finished parade leaves none" {
   var player = Player()
-  expect player.press("v").contains("Ribbon Lane: rehearsal")
-  _ = player.press("q")
-  expect player.state == Player().state
+  lane = player.press("\r")
+  bakers = player.press("{six_turns}Rq{down}\r")
+  expect bakers.contains("Bakers' Row") and player.press("r") == bakers
+
+  expect player.press("q{up}\r").contains("Ribbon Lane: 6 turns to redo")
+  expect player.press("rrrrrr{last_nine}").contains("★★★  30 of 30 points in 15 turns.")
+  expect player.press("q{up}\r") == lane and player.press("r") == lane
 }
 
-test "any keys can be pressed, on a screen of any size" (
-  choices: List<u8>,
-  columns: u8,
-  rows: u8,
-  has_room: Bool,
-) {
-  set_time_limit(120s)
-  var player = Player()
-  _ = player.press(each("", "v", "\r", "{up}\r"))
-
-  // Most generated sizes are too small to play in, so half of them are given enough room.
-  (least_columns, least_rows) = if has_room { (80, 23) } else { (0, 0) }
-  _ = player.resize((max(Int(columns), least_columns), max(Int(rows), least_rows)))
-  for choice in choices {
-    events = player.session.active_events()
-    player.session.send_event(events[choice % events.size])
-    _ = player.press("")
-    expect player.state.entries.all(entry => entry.game.orders.size == entry.game.dancers().size)
-  }
-}
+// The page of rules.
 
 test "the rules fit on a screen, take no orders, and lead back to the parade" {
   var player = Player()
@@ -104,19 +113,20 @@ test "Esc does nothing on the menu, and q on the rules only leads back to it" wi
   })
 }
 
+// The replay after a finish.
+
+test "the replay has no turn that was taken back and not redone" {
+  var player = Player()
+  back = each("u".repeat(12), "Rrrrrrr")
+  _ = player.press("\r{six_turns}{detour.repeat(6)}{back}{last_nine}")
+  expect player.state.screen is :replay(replay)
+    and replay.kind is :just_finished(_)
+    and replay.parade == parade.Parade.rehearsed(carnival.routes[0])
+}
+
 test "marching on past the finish doesn't skip the replay" {
   var player = Player()
   expect player.press("\r{lane_solution}f\rf\r").contains("Here comes the parade!")
-}
-
-test "v shows the chosen route's solution, and watching all of it leaves the parade as it was" {
-  var player = Player()
-  _ = player.press("{down}\rf\rdq")
-  before = copy player.state
-  expect player.press("v").contains("Bakers' Row: rehearsal")
-  expect player.press(right.repeat(23)).contains("The troupe takes a bow.")
-  _ = player.press(each("\r", "q", escape))
-  expect player.state == before
 }
 
 test "one turn too many on the arrow keys doesn't skip the replay" {
@@ -135,38 +145,21 @@ test "no turns typed after the finish end the replay before its bow" (turns: Lis
   }
 }
 
-test "each route keeps its own waiting turns, and a finished parade leaves none" {
-  var player = Player()
-  lane = player.press("\r")
-  bakers = player.press("{six_turns}Rq{down}\r")
-  expect bakers.contains("Bakers' Row") and player.press("r") == bakers
+// Watching a solution.
 
-  expect player.press("q{up}\r").contains("Ribbon Lane: 6 turns to redo")
-  expect player.press("rrrrrr{last_nine}").contains("★★★  30 of 30 points in 15 turns.")
-  expect player.press("q{up}\r") == lane and player.press("r") == lane
+test "watching a rehearsal earns nothing" {
+  var player = Player()
+  expect player.press("v").contains("Ribbon Lane: rehearsal")
+  _ = player.press("q")
+  expect player.state == Player().state
 }
 
-test "the replay has no turn that was taken back and not redone" {
+test "v shows the chosen route's solution, and watching all of it leaves the parade as it was" {
   var player = Player()
-  back = each("u".repeat(12), "Rrrrrrr")
-  _ = player.press("\r{six_turns}{detour.repeat(6)}{back}{last_nine}")
-  expect player.state.screen is :replay(replay)
-    and replay.kind is :just_finished(_)
-    and replay.parade == parade.Parade.rehearsed(carnival.routes[0])
-}
-
-test "each turn that's played, taken back or redone asks for a save, and marks its route" {
-  var player = Player()
-  _ = player.press("\rf\rq{down}\rf\r")
-  expect player.saves_tried == 2 and player.state.last_walked == 1
-  (keys, changes) = each(("d \r", 1), ("u", 1), ("R", 1), ("ur", 2), ("ud\x7fr", 2), ("d \rR", 2))
-  _ = player.press("q{up}\r{keys}")
-  expect player.saves_tried == 2 + changes and player.state.last_walked == 0
-}
-
-test "keys that change no parade ask for no save, and don't mark their route" {
-  var player = Player()
-  _ = player.press("{down}\rf\rq{up}")
-  _ = player.press(each("\ru", "\rR", "\rr", "\r\r", "\rd\r", "\rfu", "\r?q", "v{right}", "b"))
-  expect player.saves_tried == 1 and player.state.last_walked == 1
+  _ = player.press("{down}\rf\rdq")
+  before = copy player.state
+  expect player.press("v").contains("Bakers' Row: rehearsal")
+  expect player.press(right.repeat(23)).contains("The troupe takes a bow.")
+  _ = player.press(each("\r", "q", escape))
+  expect player.state == before
 }
