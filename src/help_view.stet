@@ -2,7 +2,7 @@
 import extra/term_ui as ui
 import extra/tui { Style }
 import ./palette
-import ./play_view
+import ./screen_parts
 
 const rules: List<(Text, Text)> = [
   (
@@ -37,5 +37,5 @@ pub fn show() {
     }
   })
 
-  play_view.legend([("Enter", "go back")])
+  screen_parts.legend([("Enter", "go back")])
 }

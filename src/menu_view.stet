@@ -4,7 +4,7 @@ import extra/tui { Run, Style }
 import ./app { App, Entry }
 import ./curbside
 import ./palette
-import ./play_view
+import ./screen_parts
 import ./wording
 
 pub fn show(edit state: App) {
@@ -43,7 +43,7 @@ pub fn show(edit state: App) {
     ui.label(wording.not_saved, style: palette.bad, align: :center)
   }
 
-  play_view.legend([
+  screen_parts.legend([
     ("↑↓", "choose"),
     ("Enter", "play"),
     ("b", "best parade"),

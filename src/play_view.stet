@@ -1,14 +1,13 @@
 // The screen on which the player gives orders, and its keys.
 import extra/term_ui as ui
-import extra/tui { Frame, Key, Run, Style }
+import extra/tui { Key, Run, Style }
 import ./board
 import ./dancer { Performer }
 import ./game { Game }
-import ./judging { Award }
+import ./judges_card
 import ./pairing
 import ./palette
-import ./parade { Scene }
-import ./route { Figure, Route }
+import ./screen_parts
 import ./turn { Order }
 import ./wording
 
@@ -28,19 +27,18 @@ const order_keys: List<(Key, Order)> = [
 
 // Room for the whole company, and a border.
 const panel_height = 8
-const figure_width = 18
 
 pub fn show(edit game: Game, is_unsaved: Bool = false) {
   handle_keys(edit game)
   route = game.parade.route
   scene = game.parade.now()
-  scoreboard(heading(game), route, scene, game.parade.turns())
-  street(route, scene, game.orders, game.selected, focus: game.selected)
+  screen_parts.scoreboard(heading(game), route, scene, game.parade.turns())
+  screen_parts.street(route, scene, game.orders, game.selected, focus: game.selected)
   (message, style) = status(game)
   ui.label(message, style: style, align: :center)
   ui.row(height: :fixed(panel_height), () => {
     roster(game)
-    judges_card(route, scene)
+    judges_card.show(route, scene)
   })
 
   // The tip gets only the rows that are left over, so a short window loses it before the keys.
@@ -48,7 +46,7 @@ pub fn show(edit game: Game, is_unsaved: Bool = false) {
     ui.label(route.tip, style: palette.faint, align: :center)
   })
 
-  legend(
+  screen_parts.legend(
     [
       ("←↑↓→", "step"),
       (".", "stand"),
@@ -59,7 +57,7 @@ pub fn show(edit game: Game, is_unsaved: Bool = false) {
     ],
     is_unsaved,
   )
-  legend([
+  screen_parts.legend([
     ("Enter", "move"),
     ("Tab", "next dancer"),
     ("u", "undo"),
@@ -99,37 +97,6 @@ fn heading(game: Game) -> Text {
   name = game.parade.route.name
   waiting = game.parade.turns_waiting()
   if waiting == 0 { name } else { "{name}: {waiting.with_noun("turn", "turns")} to redo" }
-}
-
-pub fn scoreboard(title: Str, route: Route, scene: Scene, turns: Size) {
-  ui.row(gap: 3, padding: (1, 0), () => {
-    ui.label(title, style: Style { bold: true }, width: :fill)
-    ui.label("Turns {turns}, par {route.par()}")
-    ui.label("Points {scene.points(route)} of {route.full_marks()}", style: palette.gold)
-  })
-}
-
-pub fn street(route: Route, scene: Scene, orders: [Order], selected: Size?, focus: Size) {
-  ui.canvas(height: :fixed(board.height(route.street)), (edit frame) => {
-    picture = board.draw(route, scene, orders, selected)
-    board.put_in_view(edit frame, picture, scene.troupe.dancers, focus)
-  })
-}
-
-// A line of keys, each with what it does. The warning goes here, as there may be no row to spare.
-pub fn legend(keys: [(Str, Str)], is_unsaved: Bool = false) {
-  var runs = keys.flat_map(((key, action)) => {
-    [
-      Run { text: " {key}", style: Style { bold: true } },
-      Run { text: " {action} ", style: palette.faint },
-    ]
-  })
-
-  if is_unsaved {
-    runs.push(Run { text: " {wording.not_saved}", style: palette.bad })
-  }
-
-  ui.styled_text(runs, wraps: false, align: :center)
 }
 
 // Says what the orders would do, or else what the last turn did.
@@ -185,51 +152,4 @@ fn roster(game: Game) {
       )
     }
   })
-}
-
-// The card that matters now is the first with points left, at a stand that the troupe hasn't
-// passed.
-fn judges_card(route: Route, scene: Scene) {
-  for at, stand in route.stands {
-    is_shown =
-      List.filled_by(stand.card.size, figure => scene.awards.has(Award { stand: at, figure }))
-    is_passed = scene.troupe.dancers.all(dancer => dancer.square.x > stand.last_column)
-    if is_passed or not is_shown.has(false) { continue }
-
-    return ui.panel("Judges' stand {at + 1} of {route.stands.size}", width: :fill, () => {
-      ui.canvas((edit frame) => {
-        for position, figure in stand.card {
-          draw_figure(edit frame, position * figure_width + 1, figure, is_shown[position])
-        }
-      })
-
-      ui.label(" Any way round. A number is a height.", style: palette.faint)
-    })
-  }
-
-  advice = if scene.points(route) == route.full_marks() {
-    "The judging is over. Bring everyone to the end of the street."
-  } else {
-    "You can go back for a formation that you left out, or bring everyone to the end of the street."
-  }
-
-  ui.panel("Judges", width: :fill, () => ui.text(advice))
-}
-
-fn draw_figure(edit frame: Frame, left: Int, figure: Figure, is_shown: Bool) {
-  style = if is_shown { palette.good } else { palette.gold }
-  tick = if is_shown { " ✓" } else { "" }
-  frame.put(left, 0, "{figure.formation.name} +{figure.points}{tick}", style)
-
-  marks = figure.formation.marks
-  last = (marks.map(mark => mark.square.x).max(), marks.map(mark => mark.square.y).max())
-  (some(last_x), some(last_y)) = last else panic("a formation has marks")
-  for y in 0..=last_y {
-    frame.put(left, y + 1, "·  ".repeat(last_x + 1), palette.faint)
-  }
-
-  for mark in marks {
-    symbol = if mark.height is some(height) { "{height}" } else { "●" }
-    frame.put(left + mark.square.x * 3, mark.square.y + 1, symbol, Style { ..style, bold: true })
-  }
 }

@@ -3,8 +3,8 @@ import extra/term_ui as ui
 import extra/tui { Style }
 import ./curbside
 import ./palette
-import ./play_view
 import ./replay { Replay, ReplayKind }
+import ./screen_parts
 import ./wording
 
 const beat = 500ms
@@ -17,8 +17,8 @@ pub fn show(edit replay: Replay, is_unsaved: Bool = false, skips_beat: Bool = fa
 
   route = replay.parade.route
   scene = replay.scene()
-  play_view.scoreboard("{route.name}: {title(replay.kind)}", route, scene, replay.turn)
-  play_view.street(route, scene, scene.troupe.holding_orders(), none, replay.focus())
+  screen_parts.scoreboard("{route.name}: {title(replay.kind)}", route, scene, replay.turn)
+  screen_parts.street(route, scene, scene.troupe.holding_orders(), none, replay.focus())
   tone = if replay.refusal is :absent { Style { ..palette.gold, bold: true } } else { palette.bad }
   ui.label(commentary(replay), style: tone, align: :center)
   is_cheering = applause(replay) is not none or replay.is_at_end()
@@ -27,7 +27,7 @@ pub fn show(edit replay: Replay, is_unsaved: Bool = false, skips_beat: Bool = fa
   })
 
   ui.label(wording.verdict(replay.parade), style: Style { bold: true }, align: :center)
-  play_view.legend(keys(replay), is_unsaved)
+  screen_parts.legend(keys(replay), is_unsaved)
 }
 
 table title(kind: ReplayKind) -> Str {
