@@ -3,7 +3,7 @@
 import io
 import unix
 import server/scenarios { main_host, read_file, set_disk_fault, write_file }
-import ./keys { left, six_turns }
+import ./keys { six_turns }
 import ./machine {
   launch, line_with, move_in, on_a_machine, opening_line, save_file, saved_text, sitting,
   starred_save, start_game,
