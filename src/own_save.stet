@@ -28,7 +28,7 @@ pub fn OwnSave.could_be(self, found: [u8]) -> Bool {
 }
 
 // Saves the contents as a whole. Fails with `:changed` if another save is in the way.
-pub fn write(file: Path, contents: [u8]) {
+pub fn write(file: Path, take contents: List<u8>) {
   found = read_any_save(file)
   adopt_if_own(file, found)
   Owning.note_attempt(contents)
