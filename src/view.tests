@@ -22,6 +22,24 @@ test "every route can be won from the keyboard, and the replay is what was playe
   }
 }
 
+test "the keys in README.md lead under the first banner, to the screen that it shows" {
+  expect Player().press("\rf\rd \r").lines()[..13] == [
+    " Ribbon Lane                                   Turns 2, par 19   Points 0 of 30",
+    "         ━━━━━━━━━━━━━━━━━━━━━═ Judges ══━━━━━━━━━━━━━━━━━━━━━═ End ═━",
+    "           ·   ·   ·   2m  ·   ∘   ∘   ∘ ┇ ·   ·   1m  ·   ·   ∘   ∘",
+    "                      ░░░                ┇        ░░░",
+    "           ·   ·   ·  ▶b_  ·   ∘   ∘   ∘ ┇ ·   ·   1m  ·   ·   ∘   ∘",
+    "                     \u{2571}░░░                ┇        ░░░",
+    "           ·   ·   G2  2m  ·   ∘   ∘   ∘ ┇ ·   ·   1m  ·   ·   ∘   ∘",
+    "         ━━━━━━━━━━━━━━━━━━━━━═══════════━━━━━━━━━━━━━━━━━━━━━═══════━",
+    "                              What should Bea do?",
+    "╭ Troupe: Bea is under a 2m banner ───╮╭ Judges' stand 1 of 1 ─────────────────╮",
+    "│▶b_ Bea 4m  duck here, held by Gus   ││ Pair +10          Slant +20           │",
+    "│ G2 Gus 2m  give an arm              ││ ●  ●              ●  ·                │",
+    "│                                     ││                   ·  ●                │",
+  ]
+}
+
 test "any keys can be pressed, on a screen of any size" (
   choices: List<u8>,
   columns: u8,
